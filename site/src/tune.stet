@@ -1,0 +1,99 @@
+// The loop that the player arranges: eight bars of four beats, each with a fish or a rest.
+import json { Json }
+import ./notes { Degree, Note, Scale }
+
+pub const bar_count = 8
+pub const beats_per_bar = 4
+pub const step_count = bar_count * beats_per_bar
+
+pub type Bar = Int where 0 <= it < bar_count
+
+// A place in the loop.
+pub type Step = Int where 0 <= it < step_count
+
+// How many beats have been played since the clam was new. It goes on rising as the loop repeats.
+pub type Time = Int where it >= 0
+
+pub fn step_at(time: Time) -> Step { time % step_count }
+
+pub fn lap_at(time: Time) -> Int { time / step_count }
+
+// The first time, from `now` on, that the loop is at this step.
+pub fn next_arrival(step: Step, now: Time) -> Time {
+  claim now <= result < now + step_count and step_at(result) == step
+
+  now + (step - now).floor_mod(step_count)
+}
+
+// Names a step as a musician would.
+pub fn place_name(step: Step) -> Text {
+  "Bar {step / beats_per_bar + 1}, beat {step % beats_per_bar + 1}"
+}
+
+pub type Period = Int where 2 <= it <= 4
+
+// A fish that comes only on one lap in `period`, which gives the clam time to forget it.
+pub data Visitor { degree: Degree, period: Period, turn: Int } where 0 <= turn < period
+
+pub fn Visitor.is_due(self, time: Time) -> Bool { lap_at(time) % @period == @turn }
+
+// A visitor takes the regular fish's place on the laps that it comes.
+pub data Beat { fish: Degree? = none, visitor: Visitor? = none }
+
+pub type Beats = List<Beat> where it.size == step_count
+
+pub data Tune { scale: Scale = :major, beats: Beats = List.filled(step_count, Beat {}) }
+
+pub Visitor is Json
+pub Beat is Json
+pub Tune is Json
+
+pub fn Tune.degree_at(self, time: Time) -> Degree? {
+  beat = @beats[step_at(time)]
+  if beat.visitor is some(visitor) and visitor.is_due(time) { return visitor.degree }
+  beat.fish
+}
+
+pub fn Tune.sound_at(self, time: Time) -> Note? { @scale.note(try @degree_at(time)) }
+
+pub fn Tune.is_empty(self) -> Bool { @beats.all(beat => beat == Beat {}) }
+
+pub fn Tune.has_fish(self, step: Step, degree: Degree) -> Bool {
+  @beats[step].fish == degree or @beats[step].visitor?.degree == degree
+}
+
+// A beat has room for one regular fish, so this replaces any that's there.
+pub fn Tune.add_fish(edit self, step: Step, degree: Degree) { @beats[step].fish = degree }
+
+// If a visitor shares its spot with a regular fish, the visitor goes first.
+pub fn Tune.remove_fish(edit self, step: Step, degree: Degree) {
+  edit beat = @beats[step]
+  if beat.visitor?.degree == degree {
+    beat.visitor = none
+  } else if beat.fish == degree {
+    beat.fish = none
+  }
+}
+
+// Makes a note sound at `time`, and again every `period` laps, or on every lap if that's none.
+pub fn Tune.plant(edit self, time: Time, degree: Degree, period: Period?) {
+  claim @sound_at(time) == some(@scale.note(degree)) and @scale == old @scale
+  claim every step in 0..step_count { step == step_at(time) or @beats[step] == old @beats[step] }
+
+  edit beat = @beats[step_at(time)]
+  match period {
+    some(laps) => beat.visitor = Visitor { degree, period: laps, turn: lap_at(time) % laps }
+    none => beat = Beat { fish: degree }
+  }
+}
+
+// Visitors stay where they are, since a trick that's in every bar is no trick.
+pub fn Tune.copy_bar(edit self, from: Bar, to: Bar) {
+  for beat in 0..beats_per_bar {
+    @beats[to * beats_per_bar + beat].fish = @beats[from * beats_per_bar + beat].fish
+  }
+}
+
+pub fn Tune.clear_bar(edit self, bar: Bar) {
+  for beat in 0..beats_per_bar { @beats[bar * beats_per_bar + beat] = Beat {} }
+}

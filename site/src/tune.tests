@@ -1,0 +1,44 @@
+test "steps are named by bar and beat" {
+  expect [0, 6, 31].map(step => place_name(step))
+    == ["Bar 1, beat 1", "Bar 2, beat 3", "Bar 8, beat 4"]
+}
+
+test "a beat holds one regular fish, which sounds in the tune's scale" {
+  var tune = Tune { scale: :minor }
+  tune.add_fish(5, 0)
+  tune.add_fish(5, 2)
+  expect not tune.has_fish(5, 0)
+  expect [4, 5, 37].map(time => tune.sound_at(time)) == [none, Note.e_flat, Note.e_flat]
+  tune.remove_fish(5, 3)
+  expect not tune.is_empty()
+  tune.remove_fish(5, 2)
+  expect tune.is_empty()
+}
+
+test "a visitor stands in for the regular fish on its own laps" {
+  var tune = Tune {}
+  tune.add_fish(5, 0)
+  tune.plant(37, 6, 3)
+  expect List.filled_by(6, lap => tune.degree_at(lap * 32 + 5)) == [0, 6, 0, 0, 6, 0]
+  tune.remove_fish(5, 6)
+  expect tune.beats[5] == Beat { fish: 0 }
+}
+
+test "planting a regular fish sends the visitor away" {
+  var tune = Tune {}
+  tune.plant(5, 6, 2)
+  tune.plant(5, 3, none)
+  expect tune.beats[5] == Beat { fish: 3 }
+}
+
+test "a bar is copied with its rests, and without its visitors" {
+  var tune = Tune {}
+  tune.add_fish(4, 1)
+  tune.add_fish(7, 2)
+  tune.plant(5, 6, 2)
+  tune.add_fish(29, 7)
+  tune.copy_bar(1, 7)
+  expect tune.beats[28..] == [Beat { fish: 1 }, Beat {}, Beat {}, Beat { fish: 2 }]
+  tune.clear_bar(1)
+  expect tune.beats[..28].all(beat => beat == Beat {})
+}
