@@ -1,0 +1,86 @@
+// A tune being played to a clam, and what would happen if it went on.
+import ./clam { Clam, Hearing, Threshold }
+import ./notes { Degree, Note }
+import ./prediction { Surprise }
+import ./tune { Step, Time, Tune, next_arrival, step_count }
+
+// `now` is the beat that will be played next.
+pub data Performance { clam: Clam = Clam(), now: Time = 0 }
+
+// Returns how the clam takes the next beat, and the performance as it is afterward.
+pub fn Performance.next(self, tune: Tune, threshold: Threshold) -> (Hearing, Performance) {
+  claim (result.0, result.1.clam) == @clam.hear(tune.sound_at(@now), threshold)
+  claim result.1.now == @now + 1
+
+  (hearing, clam) = @clam.hear(tune.sound_at(@now), threshold)
+  (hearing, Performance { clam, now: @now + 1 })
+}
+
+// The prover can't rule out that the clock overflows, and reads such a call as none here.
+fn one_beat_on(start: Performance, tune: Tune, threshold: Threshold) -> Performance? {
+  start.next(tune, threshold).1
+}
+
+spec fn played_on(
+  start: Performance,
+  tune: Tune,
+  threshold: Threshold,
+  beats: Int,
+) -> Performance? {
+  if beats <= 0 { return start }
+  one_beat_on(try played_on(start, tune, threshold, beats - 1), tune, threshold)
+}
+
+// How the clam will take each beat of the coming lap, soonest first, if nothing is changed.
+pub type Forecast { pub readonly start: Time, pub readonly hearings: List<Hearing> }
+  claim @hearings.size == step_count
+
+pub fn Performance.forecast(self, tune: Tune, threshold: Threshold) -> Forecast {
+  claim result.start == @now
+  claim every ahead in 0..step_count {
+    played_on(self, tune, threshold, ahead) is some(then)
+      and result.hearings[ahead] == then.next(tune, threshold).0
+  }
+
+  var hearings = List<Hearing>(), rehearsal = copy self
+  for done in 0..step_count {
+    invariant hearings.size == done
+      and identical(some(rehearsal), played_on(self, tune, threshold, done))
+    invariant every ahead in 0..done {
+      played_on(self, tune, threshold, ahead) is some(then)
+        and hearings[ahead] == then.next(tune, threshold).0
+    }
+
+    (hearing, later) = rehearsal.next(tune, threshold)
+    hearings.push(hearing)
+    rehearsal = later
+  }
+
+  Forecast { start: @now, hearings }
+}
+
+// What will happen the next time that the loop reaches a step.
+pub fn Forecast.at(self, step: Step) -> Hearing { @hearings[next_arrival(step, @start) - @start] }
+
+// The note to play at `time` for the biggest surprise, and what the clam would make of it.
+pub data Suggestion { time: Time, degree: Degree, note: Note, surprise: Surprise, would_snap: Bool }
+
+pub fn Forecast.suggest(self, step: Step, scale: notes.Scale, threshold: Threshold) -> Suggestion {
+  spec expected = @at(step).prediction
+  claim result.time == next_arrival(step, @start)
+  claim result.note == scale.note(result.degree) and scale.notes().has(result.note)
+  claim every note in scale.notes() { expected.points(result.note) <= expected.points(note) }
+  claim result.would_snap == (expected.points(result.note) * threshold < expected.total_points())
+
+  prediction = @at(step).prediction
+  degree = prediction.least_expected(scale)
+  note = scale.note(degree)
+  surprise = prediction.surprise(note)
+  Suggestion {
+    time: next_arrival(step, @start),
+    degree,
+    note,
+    surprise,
+    would_snap: surprise.passes(threshold),
+  }
+}
