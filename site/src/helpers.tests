@@ -1,0 +1,19 @@
+import json
+import test_tabs { BrowserTab, css, open_blank_tab }
+import ./piece { Piece }
+import ./songs
+import ./tune { Tune }
+
+// Opens the page with these bars saved, at a tempo of four beats a second.
+pub fn open_with(notation: Str) -> BrowserTab {
+  tab = open_blank_tab()
+  tab.store(:local, "clam.piece", json.encode(Piece { tune: Tune { beats: songs.bars(notation) }, tempo: 240 }))
+  tab.visit("/")
+  tab
+}
+
+pub const silence = ".... .... .... .... .... .... .... ...."
+
+pub fn fish_count(tab: BrowserTab) -> Int { tab.count(css(".water .fish")) }
+
+pub fn has_fish(tab: BrowserTab, spot: Str) -> Bool { tab.attribute(spot, "aria-pressed") == "true" }

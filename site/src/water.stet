@@ -1,0 +1,116 @@
+// The open water, where the tune is arranged. It has a spot for each note on each beat.
+import ./editor
+import ./fish { Fish, LanternFish }
+import ./notes { Degree, degree_count }
+import ./tune { Step, beats_per_bar, place_name, step_count }
+
+data Spot { step: Step, degree: Degree }
+
+// A press of the mouse, which turns into a stroke once it reaches a second spot.
+data Press { start: Spot, is_stroke: Bool = false, has_changed_tune: Bool = false }
+
+var press: Press? = none
+
+// A stroke that ends where it began is followed by a click, which mustn't remove what it drew.
+var has_just_drawn = false
+
+// The one spot that the Tab key stops at.
+var cursor = Spot { step: 0, degree: 0 }
+
+task release_press {
+  loop {
+    await Window.wait_for(["pointerup", "pointercancel", "blur", "contextmenu"])
+    @press = none
+  }
+}
+
+// A finger is left free to scroll the water, so it only taps.
+fn begin_press(spot: Spot, event: PointerEvent) {
+  @has_just_drawn = false
+  if event.button == 0 and not event.touch { @press = Press { start: spot } }
+}
+
+fn drag_to(spot: Spot) {
+  held = copy @press else return
+  if not held.is_stroke { draw(held.start) }
+  draw(spot)
+}
+
+// However long a stroke is, it's one step for Undo.
+fn draw(spot: Spot) {
+  var stroke = @press else return
+  if stroke.has_changed_tune {
+    editor.amend(it => it.add_fish(spot.step, spot.degree))
+  } else {
+    stroke.has_changed_tune = editor.change(it => it.add_fish(spot.step, spot.degree))
+  }
+
+  stroke.is_stroke = true
+  @press = stroke
+  @has_just_drawn = true
+}
+
+fn toggle(spot: Spot, event: PointerEvent) {
+  if @has_just_drawn and event.click_count > 0 { return }
+  if editor.tune.has_fish(spot.step, spot.degree) {
+    editor.change(it => it.remove_fish(spot.step, spot.degree))
+  } else {
+    editor.change(it => it.add_fish(spot.step, spot.degree))
+  }
+}
+
+fn move_cursor(event: KeyEvent) {
+  (across, up) = match event.key {
+    "ArrowLeft" => (-1, 0)
+    "ArrowRight" => (1, 0)
+    "ArrowUp" => (0, 1)
+    "ArrowDown" => (0, -1)
+    else => return
+  }
+
+  event.prevent_default()
+  step = (@cursor.step + across).floor_mod(step_count)
+  degree = (@cursor.degree + up).clamp(0, degree_count - 1)
+  Window.focus("spot-{step}-{degree}")
+}
+
+pub view Water() {
+  <div class="water" role="group" aria-label="Fish" on.keydown={move_cursor(event)}>
+    for degree in reverse 0..degree_count {
+      <div class="lane">
+        <span class="note-name" style.color="hsl({fish.hue(degree)} 92% 82%)">
+          {editor.tune.scale.note(degree).label}
+        </span>
+        for step in 0..step_count { <SpotButton spot={Spot { step, degree }}/> }
+      </div>
+    }
+  </div>
+}
+
+view SpotButton(spot: Spot) {
+  live beat = editor.tune.beats[spot.step]
+  live visitor = if @beat.visitor?.degree == spot.degree { @beat.visitor } else { none }
+  live name = "{place_name(spot.step)}: {editor.tune.scale.note(spot.degree).label}"
+
+  <button
+    id="spot-{spot.step}-{spot.degree}"
+    class="spot plain"
+    class.downbeat={spot.step % beats_per_bar == 0}
+    aria-label={if @visitor is some(rare) { "{@name}, one lap in {rare.period}" } else { @name }}
+    aria-pressed={editor.tune.has_fish(spot.step, spot.degree)}
+    tabindex={if @cursor == spot { 0 } else { -1 }}
+    on.focus={@cursor = spot}
+    on.pointerdown={begin_press(spot, event)}
+    on.pointerenter={drag_to(spot)}
+    on.click={toggle(spot, event)}
+  >
+    <span class="swimmer" style.animation-delay="{spot.step * -170}ms">
+      if @visitor is some(rare) {
+        <LanternFish/>
+        <small>"1/{rare.period}"</small>
+      } else if @beat.fish == spot.degree {
+        <Fish degree={spot.degree}/>
+      }
+    </span>
+  </button>
+}
