@@ -32,6 +32,8 @@ body {
   background: linear-gradient(#0b7892, #0a5f82 14rem, #0a4a6e 26rem);
 }
 
+.score { padding-right: 1rem }
+
 @media (prefers-reduced-motion: reduce) {
   *, ::before, ::after {
     animation: none !important;

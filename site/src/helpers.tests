@@ -1,5 +1,5 @@
 import json
-import test_tabs { BrowserTab, css, open_blank_tab }
+import test_tabs { BrowserTab, css, open_blank_tab, wait }
 import ./piece { Piece }
 import ./songs
 import ./tune { Tune }
@@ -17,3 +17,15 @@ pub const silence = ".... .... .... .... .... .... .... ...."
 pub fn fish_count(tab: BrowserTab) -> Int { tab.count(css(".water .fish")) }
 
 pub fn has_fish(tab: BrowserTab, spot: Str) -> Bool { tab.attribute(spot, "aria-pressed") == "true" }
+
+pub const riff = "1353 1353 1353 1353 1353 1353 1353 1353"
+
+// Plays this many beats at `open_with`'s tempo, and pauses.
+pub fn play_beats(tab: BrowserTab, beats: Int) {
+  tab.click("Play")
+  wait(250ms * beats - 125ms)
+  tab.click("Pause")
+}
+
+// The clam's mood, and what it made of the last beat.
+pub fn caption(tab: BrowserTab) -> List<Text> { tab.texts(css(".mood > *")) }

@@ -36,6 +36,8 @@
   background: radial-gradient(closest-side, rgb(255 255 255 / 0.35) 70%, transparent 80%);
 }
 
+.spot.lit { background-color: rgb(255 244 190 / 0.22) }
+
 .spot:focus-visible {
   outline: 2px solid white;
   outline-offset: -2px;
@@ -48,10 +50,16 @@
   display: grid;
   align-content: center;
   pointer-events: none;
+  transition: scale 0.5s;
 }
 
 .swimmer:has(*) {
   animation: bob 1.4s ease-in-out infinite alternate;
+}
+
+.lit .swimmer {
+  scale: 1.35;
+  transition: none;
 }
 
 .swimmer small {

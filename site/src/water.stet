@@ -2,6 +2,7 @@
 import ./editor
 import ./fish { Fish, LanternFish }
 import ./notes { Degree, degree_count }
+import ./player
 import ./tune { Step, beats_per_bar, place_name, step_count }
 
 data Spot { step: Step, degree: Degree }
@@ -96,6 +97,7 @@ view SpotButton(spot: Spot) {
     id="spot-{spot.step}-{spot.degree}"
     class="spot plain"
     class.downbeat={spot.step % beats_per_bar == 0}
+    class.lit={player.playhead == spot.step}
     aria-label={if @visitor is some(rare) { "{@name}, one lap in {rare.period}" } else { @name }}
     aria-pressed={editor.tune.has_fish(spot.step, spot.degree)}
     tabindex={if @cursor == spot { 0 } else { -1 }}

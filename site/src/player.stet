@@ -1,0 +1,58 @@
+// The one real clam, and the clock that plays the tune to it. No other file can change the clam.
+import ./clam { Clam, Hearing }
+import ./editor
+import ./performance { Performance }
+import ./tune { Step, lap_at, step_at }
+
+var performance = Performance {}
+
+pub var is_playing = false
+
+// How the clam took each step, the last time that it came around.
+pub var past = Map<Step, Hearing>()
+
+pub live now = @performance.now
+pub live listener: Clam = @performance.clam
+pub live forecast = @performance.forecast(editor.tune, editor.current.threshold)
+
+// The beat that was played last, if there has been one.
+pub live playhead: Step? = if @now == 0 { none } else { step_at(@now - 1) }
+pub live latest: Hearing? = if @playhead is some(step) { @past.get(step) } else { none }
+pub live lap = lap_at(max(@now - 1, 0)) + 1
+
+pub fn toggle() { @is_playing = not @is_playing }
+
+pub fn pause() { @is_playing = false }
+
+pub fn step_once() {
+  pause()
+  play_beat()
+}
+
+// Goes back to the first bar, with a clam that has heard nothing.
+pub fn start_over() {
+  pause()
+  @performance = Performance {}
+  @past = Map()
+}
+
+task keep_time {
+  run while @is_playing
+
+  var due = Clock.monotonic()
+  loop {
+    play_beat()
+
+    // Each beat is timed from when the last was due, so late timers don't add up. After a long
+    // stall, the loop carries on from where it was, and doesn't rush to catch up.
+    due += editor.current.beat_length()
+    if due < Clock.monotonic() { due = Clock.monotonic() + editor.current.beat_length() }
+    await sleep(due - Clock.monotonic())
+  }
+}
+
+fn play_beat() {
+  (hearing, later) = @performance.next(editor.tune, editor.current.threshold)
+  @past[step_at(@now)] = hearing
+  @performance = later
+}

@@ -1,0 +1,107 @@
+// The picture of the giant clam. Its lips meet along y = 0, and its middle is at x = 0.
+import ./clam { Mood }
+
+const half_width = 196
+const folds = 7
+const fold_width = 2 * half_width / folds
+
+// How far the top shell rises when it's wide open.
+const highest_lift = 132.0
+
+// The folds are deepest in the middle, and alternate up and down.
+fn lip_y(edge: Int) -> Int {
+  if edge == 0 or edge == 2 * folds { return 0 }
+  depth = 17 - (edge - folds).abs()
+  if edge % 2 == 0 { -depth } else { depth }
+}
+
+fn lip_x(edge: Int) -> Int { edge * fold_width / 2 - half_width }
+
+// The wavy line where the two shells meet, from left to right.
+fn trace_lip() -> Text {
+  var path = "M{lip_x(0)} 0"
+  for edge in 1..=2 * folds {
+    middle = (lip_x(edge - 1) + lip_x(edge)) / 2
+    path.add("C{middle} {lip_y(edge - 1)} {middle} {lip_y(edge)} {lip_x(edge)} {lip_y(edge)}")
+  }
+
+  path
+}
+
+// Grooves that run from the lip to the hinge, which is `reach` above or below it.
+fn trace_ribs(reach: Int, first_edge: Int) -> Text {
+  var path = ""
+  for edge in first_edge..2 * folds by 2 {
+    x = lip_x(edge)
+    hinge_y = reach - reach * x * x / 260_000
+    path.add("M{x} {lip_y(edge)}Q{x * 9 / 10} {hinge_y * 2 / 3} {x * 2 / 5} {hinge_y}")
+  }
+
+  path
+}
+
+const lip = trace_lip()
+const top_shell = "{lip}C196 -58 110 -92 0 -92C-110 -92 -196 -58 -196 0Z"
+const bottom_shell = "{lip}C196 70 110 108 0 108C-110 108 -196 70 -196 0Z"
+const top_ribs = trace_ribs(-88, 2)
+const bottom_ribs = trace_ribs(104, 1)
+
+// `openness` is a percentage.
+pub view GiantClam(openness: Int, mood: Mood) {
+  // The first crack is the widest, so that its eyes show as soon as it peeps.
+  live lift = highest_lift * (F64(openness) / 100.0).pow(0.55)
+
+  <g class="clam mood-{mood.name}" style.--lift="{@lift.round_to(1)}px">
+    <Paints/>
+    <ellipse class="footprint" cy="98" rx="205" ry="24"/>
+    <rect class="throat" x="-176" width="352" rx="70"/>
+    <g class="face"><Eye x={-42}/><Eye x={42}/></g>
+    <g class="top">
+      <Mantle/>
+      <path class="shell" d={top_shell} fill="url(#top-shell)"/>
+      <path class="ribs" d={top_ribs}/>
+      <path class="rim" d={lip}/>
+    </g>
+    <Mantle/>
+    <path class="shell" d={bottom_shell} fill="url(#bottom-shell)"/>
+    <path class="ribs" d={bottom_ribs}/>
+    <path class="rim" d={lip}/>
+  </g>
+}
+
+// The soft, spotted flesh that spills over each lip.
+view Mantle() {
+  <g class="mantle">
+    <path class="fringe" d={lip}/>
+    <path class="flesh" d={lip}/>
+    <path class="freckles" d={lip} transform="translate(0 -11)"/>
+    <path class="freckles" d={lip} transform="translate(0 11)"/>
+  </g>
+}
+
+view Eye(x: Int) {
+  <g transform="translate({x} 0)">
+    <g class="eye">
+      <ellipse rx="21" ry="23" fill="white"/>
+      <g class="pupil">
+        <circle r="10.5" fill="#14103a"/>
+        <circle cx="-3.5" cy="-4" r="3.5" fill="white"/>
+      </g>
+      <rect class="lid" x="-23" y="-25" width="46" height="50"/>
+    </g>
+    <path class="closed-eye" d="M-18 0Q0 16 18 0"/>
+  </g>
+}
+
+view Paints() {
+  <defs>
+    <linearGradient id="top-shell" x2="0" y2="1">
+      <stop stop-color="#fffaf0"/>
+      <stop offset="1" stop-color="#f3cdbd"/>
+    </linearGradient>
+    <linearGradient id="bottom-shell" x2="0" y2="1">
+      <stop stop-color="#fdeedd"/>
+      <stop offset="1" stop-color="#c996a0"/>
+    </linearGradient>
+  </defs>
+}

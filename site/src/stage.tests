@@ -1,0 +1,54 @@
+import test_tabs { css, role, wait }
+import ./helpers { caption, open_with, play_beats, riff }
+
+with test_tabs
+
+test "the clam learns a riff, opens, and is bored to sleep" {
+  tab = open_with(riff)
+  expect caption(tab) == ["Wary", "It hasn't heard a thing yet."]
+  expect tab.texts(css(".thought")) == ["?"]
+
+  tab.click("Play one beat")
+  expect caption(tab) == ["Wary", "Flinched at C: surprise 13.0"]
+  expect tab.is_visible(role(:img, "The clam is 20% open"))
+
+  play_beats(tab, 21)
+  expect caption(tab)[0] == "Comfortable" and caption(tab)[1].starts_with("Expected E")
+  expect tab.texts(css(".thought")) == ["G?"]
+
+  play_beats(tab, 42)
+  expect caption(tab)[0] == "Asleep" and tab.is_visible("Lap 2")
+  expect tab.is_visible(role(:img, "The clam is 100% open"))
+}
+
+test "it snaps shut at a strange note, and not before" {
+  tab = open_with("1353 1353 1353 1353 137. .... .... ....")
+  play_beats(tab, 18)
+  expect tab.count(css(".splash")) == 0
+  tab.click("Play one beat")
+  expect tab.count(css(".splash")) == 1 and tab.is_visible(role(:img, "The clam is 0% open"))
+  expect caption(tab)[0] == "Shut tight"
+  tab.click("Play one beat")
+  expect caption(tab) == ["Wary", "A rest."]
+}
+
+test "the beat that's heard is lit, and the next fish's shadow is over the clam" {
+  tab = open_with("1.5. .... .... .... .... .... .... ....")
+  play_beats(tab, 2)
+  expect tab.count(css(".spot.lit")) == 8 and tab.count(css("#spot-1-0.lit")) == 1
+  expect tab.count(css(".shadow")) == 2
+  expect tab.count(css(`.shadow[style*="translate: 0px -34px"]`)) == 1
+}
+
+test "nothing is heard while it's paused, and starting over brings a new clam" {
+  tab = open_with(riff)
+  play_beats(tab, 40)
+  before = tab.screen()
+  wait(10s)
+  expect tab.screen() == before
+
+  tab.click("Play")
+  tab.click("Start over with a new clam")
+  wait(1s)
+  expect caption(tab) == ["Wary", "It hasn't heard a thing yet."] and tab.is_visible("Lap 1")
+}

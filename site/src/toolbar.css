@@ -1,0 +1,39 @@
+header {
+  display: flex;
+  flex-wrap: wrap;
+  gap: 0.4rem 1.2rem;
+  align-items: center;
+  justify-content: space-between;
+  padding: 0.55rem 1rem;
+  background: rgb(6 42 63 / 0.55);
+}
+
+h1 {
+  margin: 0;
+  font-size: 1.3rem;
+  font-weight: 800;
+  white-space: nowrap;
+}
+
+.group {
+  display: flex;
+  gap: 0.2rem;
+  align-items: center;
+}
+
+.play {
+  width: 6.5rem;
+  border: none;
+  border-radius: 2rem;
+  color: var(--abyss);
+  background: var(--sun);
+  font-weight: 700;
+}
+
+.play:hover { background: #ffe79b }
+
+.lap {
+  min-width: 3.2rem;
+  color: var(--mist);
+  font-variant-numeric: tabular-nums;
+}
