@@ -1,8 +1,11 @@
 import widgets/tooltips
 import ./seabed { Seabed }
+import ./speaker { Speaker, WebAudio }
 import ./stage { Stage }
 import ./toolbar { Toolbar }
 import ./water { Water }
+
+with Speaker = WebAudio {}
 
 view Page() {
   <main class="reef dark">

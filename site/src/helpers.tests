@@ -2,6 +2,8 @@ import json
 import test_tabs { BrowserTab, css, open_blank_tab, wait }
 import ./piece { Piece }
 import ./songs
+import ./sounds { Sound }
+import ./speaker { Speaker }
 import ./tune { Tune }
 
 // Opens the page with these bars saved, at a tempo of four beats a second.
@@ -29,3 +31,9 @@ pub fn play_beats(tab: BrowserTab, beats: Int) {
 
 // The clam's mood, and what it made of the last beat.
 pub fn caption(tab: BrowserTab) -> List<Text> { tab.texts(css(".mood > *")) }
+
+pub data QuietSpeaker {}
+
+pub QuietSpeaker is Speaker {
+  fn play(self, _sounds: [Sound], _lateness: Duration) {}
+}

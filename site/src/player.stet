@@ -2,6 +2,8 @@
 import ./clam { Clam, Hearing }
 import ./editor
 import ./performance { Performance }
+import ./sounds { sounds_of }
+import ./speaker
 import ./tune { Step, lap_at, step_at }
 
 var performance = Performance {}
@@ -26,7 +28,7 @@ pub fn pause() { @is_playing = false }
 
 pub fn step_once() {
   pause()
-  play_beat()
+  play_beat(0s)
 }
 
 // Goes back to the first bar, with a clam that has heard nothing.
@@ -41,7 +43,7 @@ task keep_time {
 
   var due = Clock.monotonic()
   loop {
-    play_beat()
+    play_beat(Clock.monotonic() - due)
 
     // Each beat is timed from when the last was due, so late timers don't add up. After a long
     // stall, the loop carries on from where it was, and doesn't rush to catch up.
@@ -51,8 +53,15 @@ task keep_time {
   }
 }
 
-fn play_beat() {
+fn play_beat(lateness: Duration) {
   (hearing, later) = @performance.next(editor.tune, editor.current.threshold)
   @past[step_at(@now)] = hearing
+
+  var sounds = sounds_of(hearing)
+  if @now % 2 == 0 and later.clam.openness() > 0 {
+    sounds.push(:hum(later.clam.openness(), editor.current.beat_length() * 2))
+  }
+
+  speaker.play(sounds, lateness: lateness)
   @performance = later
 }

@@ -2,6 +2,7 @@
 import icons { Icon }
 import ./editor
 import ./player
+import ./speaker
 
 pub view Toolbar() {
   <header>
@@ -10,6 +11,11 @@ pub view Toolbar() {
     <div class="group">
       <Tool label="Undo" icon={icons.undo_2} disabled={not editor.can_undo} on.click={editor.undo_change()}/>
       <Tool label="Redo" icon={icons.redo_2} disabled={not editor.can_redo} on.click={editor.redo_change()}/>
+      <Tool
+        label={if speaker.is_muted { "Unmute" } else { "Mute" }}
+        icon={if speaker.is_muted { icons.volume_x } else { icons.volume_2 }}
+        on.click={speaker.toggle_mute()}
+      />
     </div>
   </header>
 }

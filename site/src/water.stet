@@ -3,6 +3,7 @@ import ./editor
 import ./fish { Fish, LanternFish }
 import ./notes { Degree, degree_count }
 import ./player
+import ./speaker
 import ./tune { Step, beats_per_bar, place_name, step_count }
 
 data Spot { step: Step, degree: Degree }
@@ -46,6 +47,7 @@ fn draw(spot: Spot) {
     stroke.has_changed_tune = editor.change(it => it.add_fish(spot.step, spot.degree))
   }
 
+  sound_out(spot)
   stroke.is_stroke = true
   @press = stroke
   @has_just_drawn = true
@@ -57,7 +59,13 @@ fn toggle(spot: Spot, event: PointerEvent) {
     editor.change(it => it.remove_fish(spot.step, spot.degree))
   } else {
     editor.change(it => it.add_fish(spot.step, spot.degree))
+    sound_out(spot)
   }
+}
+
+// This is only for the player's ears, and would spoil the beat while the loop is playing.
+fn sound_out(spot: Spot) {
+  if not player.is_playing { speaker.play([:pluck(editor.tune.scale.note(spot.degree))]) }
 }
 
 fn move_cursor(event: KeyEvent) {
