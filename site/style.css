@@ -34,6 +34,52 @@ body {
 
 .score { padding-right: 1rem }
 
+.side-panels {
+  display: grid;
+  gap: 0.6rem;
+}
+
+.panel {
+  z-index: 1;
+  display: grid;
+  grid-template-columns: minmax(0, 1fr);
+  gap: 0.55rem;
+  padding: 0.8rem 1rem;
+  border: 1px solid rgb(255 255 255 / 0.12);
+  border-radius: 14px;
+  outline: none;
+  background: rgb(6 42 63 / 0.88);
+  box-shadow: 0 8px 24px rgb(4 28 46 / 0.25);
+}
+
+.panel header {
+  display: flex;
+  gap: 0.5rem;
+  align-items: center;
+  justify-content: space-between;
+}
+
+.panel :is(h2, p) { margin: 0 }
+
+.panel h2 { font-size: 1.05rem }
+
+.slider {
+  display: flex;
+  gap: 0.6rem;
+  align-items: center;
+  white-space: nowrap;
+}
+
+.slider input {
+  flex: 1;
+  min-width: 0;
+}
+
+.slider output {
+  min-width: 3ch;
+  font-variant-numeric: tabular-nums;
+}
+
 @media (prefers-reduced-motion: reduce) {
   *, ::before, ::after {
     animation: none !important;

@@ -1,4 +1,6 @@
 import widgets/tooltips
+import ./gauge { Gauge, Legend }
+import ./planner { Planner }
 import ./seabed { Seabed }
 import ./speaker { Speaker, WebAudio }
 import ./stage { Stage }
@@ -10,8 +12,12 @@ with Speaker = WebAudio {}
 view Page() {
   <main class="reef dark">
     <Toolbar/>
-    <div class="score"><Water/></div>
-    <Seabed><div></div><Stage/></Seabed>
+    <div class="score"><Water/><Gauge/></div>
+    <Seabed>
+      <Legend/>
+      <div class="side-panels"><Planner/></div>
+      <Stage/>
+    </Seabed>
     <tooltips.Tooltips/>
   </main>
 }

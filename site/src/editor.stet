@@ -1,6 +1,7 @@
 // The piece that's being worked on. It's saved in the browser, and changes to its tune can be undone.
 import extra/undo
 import storage
+import ./clam { Threshold }
 import ./piece { Piece }
 import ./songs
 import ./tune { Tune }
@@ -41,5 +42,7 @@ pub fn redo_change() {
   var changed = copy @tune
   if @history.redo(edit changed) { save(changed) }
 }
+
+pub fn set_threshold(threshold: Threshold) { @saved.change(it => it.threshold = threshold) }
 
 fn save(changed: Tune) { @saved.change(it => it.tune = copy changed) }

@@ -1,4 +1,4 @@
-.fish {
+.fish, .ghost-fish {
   display: block;
   width: 100%;
   overflow: visible;
@@ -26,4 +26,11 @@
 .lamp {
   fill: #fff8cf;
   filter: drop-shadow(0 0 4px var(--sun));
+}
+
+.ghost-fish {
+  fill: rgb(255 255 255 / 0.2);
+  stroke: white;
+  stroke-width: 2;
+  stroke-dasharray: 4 3;
 }

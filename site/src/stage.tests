@@ -1,7 +1,8 @@
 import test_tabs { css, role, wait }
-import ./helpers { caption, open_with, play_beats, riff }
+import ./helpers { QuietSpeaker, caption, open_with, play_beats, riff }
+import ./speaker { Speaker }
 
-with test_tabs
+with test_tabs, Speaker = QuietSpeaker {}
 
 test "the clam learns a riff, opens, and is bored to sleep" {
   tab = open_with(riff)

@@ -36,6 +36,8 @@
   background: radial-gradient(closest-side, rgb(255 255 255 / 0.35) 70%, transparent 80%);
 }
 
+.spot.marked { background-color: rgb(255 122 102 / 0.24) }
+
 .spot.lit { background-color: rgb(255 244 190 / 0.22) }
 
 .spot:focus-visible {

@@ -1,0 +1,103 @@
+.gauge {
+  position: relative;
+  display: grid;
+  grid-template-columns: var(--gutter) repeat(32, minmax(0, 1fr));
+  height: clamp(3.6rem, 7vh, 6rem);
+}
+
+.title {
+  position: sticky;
+  left: 0;
+  z-index: 2;
+  align-content: center;
+  padding-right: 0.4rem;
+  color: var(--mist);
+  font-size: 11px;
+  text-align: right;
+}
+
+.moment {
+  --tone: var(--calm);
+
+  position: relative;
+  height: 100%;
+  min-height: 0;
+  padding: 0;
+  border-radius: 0;
+  background: rgb(4 28 46 / 0.45);
+  cursor: pointer;
+}
+
+.moment.downbeat { box-shadow: inset 1px 0 rgb(255 255 255 / 0.16) }
+.moment.lit { background: rgb(255 244 190 / 0.22) }
+.moment:hover { background: rgb(255 255 255 / 0.2) }
+
+.moment[aria-pressed="true"] {
+  border-radius: 0 0 6px 6px;
+  box-shadow: inset 0 0 0 2px var(--coral);
+}
+
+.is-flinch { --tone: var(--sun) }
+.is-snap { --tone: var(--coral) }
+
+.next {
+  position: absolute;
+  inset: auto 24% 0;
+  min-height: 2px;
+  border-radius: 4px 4px 0 0;
+  background: var(--tone);
+  transition: height 0.25s;
+}
+
+.last, .key-last {
+  width: 8px;
+  height: 8px;
+  border: 1.5px solid white;
+  border-radius: 50%;
+  background: var(--tone, transparent);
+}
+
+.last {
+  position: absolute;
+  left: 50%;
+  translate: -50% 50%;
+}
+
+.threshold, .key-threshold { border-top: 1.5px dashed var(--coral) }
+
+.threshold {
+  position: absolute;
+  right: 0;
+  left: var(--gutter);
+  pointer-events: none;
+}
+
+.legend {
+  position: absolute;
+  top: 0.3rem;
+  left: 50%;
+  display: flex;
+  gap: 1rem;
+  margin: 0;
+  padding: 0;
+  color: var(--mist);
+  font-size: 11px;
+  white-space: nowrap;
+  translate: -50%;
+}
+
+.legend li {
+  display: flex;
+  gap: 0.35rem;
+  align-items: center;
+  margin: 0;
+}
+
+.key-next {
+  width: 7px;
+  height: 11px;
+  border-radius: 2px 2px 0 0;
+  background: var(--calm);
+}
+
+.key-threshold { width: 16px }

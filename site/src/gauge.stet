@@ -1,0 +1,83 @@
+// The strip under the water, which shows how surprising each beat is, and is where one is marked.
+import ./clam { Hearing }
+import ./editor
+import ./plan
+import ./player
+import ./prediction { Surprise }
+import ./tune { Step, beats_per_bar, place_name, step_count }
+
+// The scale is logarithmic, and reaches the top at a surprise of 2^8.
+const doublings_shown = 8.0
+
+// How far up the gauge a surprise is, in percent.
+fn height_of(surprise: Surprise) -> F64 {
+  min((F64(surprise.tenths) / 10.0).log2() / doublings_shown * 100.0, 100.0).round_to(1)
+}
+
+expect [10, 160, 2560, 99999].map(tenths => height_of(Surprise { tenths })) == [0.0, 50.0, 100.0, 100.0]
+
+pub fn summary(hearing: Hearing) -> Text {
+  note = hearing.sound else return "a rest"
+  ending = match hearing.reaction {
+    :snap => ", a snap"
+    :flinch => ", a flinch"
+    else => ""
+  }
+
+  "{note.label}, surprise {hearing.prediction.surprise(note).text()}{ending}"
+}
+
+fn move_mark(event: KeyEvent) {
+  across = match event.key {
+    "ArrowLeft" => -1
+    "ArrowRight" => 1
+    else => return
+  }
+
+  event.prevent_default()
+  step = ((plan.marked else 0) + across).floor_mod(step_count)
+  plan.mark(step)
+  Window.focus("moment-{step}")
+}
+
+pub view Gauge() {
+  live threshold = editor.current.threshold
+
+  <div class="gauge" role="group" aria-label="Surprise" on.keydown={move_mark(event)}>
+    <span class="title">"Surprise"</span>
+    for step in 0..step_count { <Moment step={step}/> }
+    <div class="threshold" style.bottom="{height_of(Surprise { tenths: 10 * @threshold })}%"></div>
+  </div>
+}
+
+view Moment(step: Step) {
+  live next = player.forecast.at(step)
+  live is_marked = plan.marked == step
+
+  <button
+    id="moment-{step}"
+    class="moment plain"
+    class.downbeat={step % beats_per_bar == 0}
+    class.lit={player.playhead == step}
+    aria-label="Mark {place_name(step).lower_ascii()}"
+    aria-pressed={@is_marked}
+    data-tip="Next time: {summary(@next)}"
+    tabindex={if (plan.marked else 0) == step { 0 } else { -1 }}
+    on.click={plan.mark(if @is_marked { none } else { step })}
+  >
+    if @next.surprise() is some(surprise) {
+      <span class="next is-{@next.reaction.name}" style.height="{height_of(surprise)}%"></span>
+    }
+    if player.past.get(step) is some(last) and last.surprise() is some(surprise) {
+      <span class="last is-{last.reaction.name}" style.bottom="{height_of(surprise)}%"></span>
+    }
+  </button>
+}
+
+pub view Legend() {
+  <ul class="legend">
+    <li><span class="key-next"></span>"Next time around"</li>
+    <li><span class="key-last"></span>"Last time"</li>
+    <li><span class="key-threshold"></span>"It snaps above {editor.current.threshold}"</li>
+  </ul>
+}

@@ -1,0 +1,18 @@
+// The moment that the player has marked for a snap, and the note that's suggested for it.
+import ./editor
+import ./performance { Suggestion }
+import ./player
+import ./tune { Period, Step }
+
+pub var marked: Step? = none
+
+pub live suggestion: Suggestion? = @marked.map(step => {
+  player.forecast.suggest(step, editor.tune.scale, editor.current.threshold)
+})
+
+pub fn mark(step: Step?) { @marked = step }
+
+pub fn accept(period: Period?) {
+  offered = copy @suggestion else return
+  editor.change(it => it.plant(offered.time, offered.degree, period))
+}

@@ -1,0 +1,86 @@
+// The panel that offers a note for the marked moment.
+import icons { Icon }
+import ./clam { highest_threshold, lowest_threshold }
+import ./editor
+import ./fish { Fish }
+import ./gauge { summary }
+import ./performance { Suggestion }
+import ./plan
+import ./player
+import ./tune { Period, place_name, step_at }
+
+table Habit | label: Str   | period: Period? {
+  always    | "Every lap"  | none
+  second    | "1 lap in 2" | 2
+  third     | "1 lap in 3" | 3
+  fourth    | "1 lap in 4" | 4
+}
+
+var habit = Habit.always
+
+pub view Planner() {
+  <section class="panel planner" aria-label="Plan a snap" tabindex="-1">
+    if plan.suggestion is some(suggestion) {
+      <Offer suggestion={suggestion}/>
+    } else {
+      <Invitation/>
+    }
+    <label class="slider">
+      "Snaps above"
+      <input
+        type="range"
+        aria-label="Threshold"
+        min={lowest_threshold}
+        max={highest_threshold}
+        value={editor.current.threshold}
+        on.input={editor.set_threshold(value)}
+      />
+      <output>{editor.current.threshold}</output>
+    </label>
+  </section>
+}
+
+view Invitation() {
+  <h2>"Lull it, then startle it"</h2>
+  <ol>
+    <li>"Press " <b>"Play"</b> ". The clam learns your loop and opens up."</li>
+    <li>"Click in the water to add, move or remove fish."</li>
+    <li>
+      "Click a beat in the "
+      <b>"Surprise"</b>
+      " strip to mark it for a snap, and see the note that it least expects."
+    </li>
+  </ol>
+}
+
+view Offer(suggestion: Suggestion) {
+  live step = step_at(suggestion.time)
+
+  <header>
+    <h2>"A snap at {place_name(@step).lower_ascii()}"</h2>
+    <button class="ghost icon small" aria-label="Remove the mark" on.click={plan.mark(none)}>
+      <Icon name={icons.x}/>
+    </button>
+  </header>
+  <div class="offer">
+    <div class="portrait"><Fish degree={suggestion.degree}/></div>
+    <p>
+      <strong>"It least expects {suggestion.note.label}."</strong>
+      <span class="verdict">{verdict(suggestion)}</span>
+    </p>
+  </div>
+  <div class="choices">
+    <select aria-label="How often it swims" value={edit @habit}>
+      for choice in Habit.all { <option value={choice.name}>{choice.label}</option> }
+    </select>
+    <button class="accept" on.click={plan.accept(@habit.period)}>
+      "Add {suggestion.note.label}"
+    </button>
+  </div>
+  <p class="outlook">"Next time, as it stands: {summary(player.forecast.at(@step))}."</p>
+}
+
+fn verdict(suggestion: Suggestion) -> Text {
+  outcome = if suggestion.would_snap { "so it would snap" } else { "too little for a snap" }
+  "Surprise {suggestion.surprise.text()}, {outcome}."
+}

@@ -1,0 +1,80 @@
+import test_tabs { BrowserTab, css }
+import ./helpers { QuietSpeaker, caption, fish_count, has_fish, open_with, play_beats, riff }
+import ./speaker { Speaker }
+
+with test_tabs, Speaker = QuietSpeaker {}
+
+fn offer(tab: BrowserTab) -> List<Text> { tab.texts(css(".offer p > *, .outlook")) }
+
+// These figures are worked out in prediction.tests, for a clam that has heard C E G C E.
+test "a marked beat gets the least expected note, which snaps the clam as promised" {
+  tab = open_with("1351 35.. .... .... .... .... .... ....")
+  tab.click("Mark bar 2, beat 2")
+  expect offer(tab) == [
+    "It least expects C′.",
+    "Surprise 126.3, so it would snap.",
+    "Next time, as it stands: G, surprise 1.2.",
+  ]
+  expect tab.count(css("#spot-5-7 .ghost-fish")) == 1 and fish_count(tab) == 6
+
+  tab.click("Add C′")
+  tab.click("Add C′")
+  expect has_fish(tab, "Bar 2, beat 2: C′") and fish_count(tab) == 6
+  expect offer(tab)[2] == "Next time, as it stands: C′, surprise 126.3, a snap."
+  play_beats(tab, 6)
+  expect caption(tab) == ["Shut tight", "Snapped at C′: surprise 126.3"]
+
+  // C′ is no longer the strangest note there.
+  expect offer(tab)[0] == "It least expects B."
+  tab.click("Undo")
+  expect has_fish(tab, "Bar 2, beat 2: G") and tab.is_disabled("Undo")
+}
+
+test "the page says so when no note would make the clam snap, and the threshold decides that" {
+  tab = open_with(riff)
+  tab.click("Mark bar 1, beat 1")
+  tab.type("Threshold", "13")
+  expect offer(tab)[1] == "Surprise 13.0, too little for a snap."
+  tab.type("Threshold", "12")
+  expect offer(tab)[1] == "Surprise 13.0, so it would snap."
+  expect tab.is_visible("It snaps above 12")
+  tab.click("Play one beat")
+  expect caption(tab) == ["Shut tight", "Snapped at C: surprise 13.0"]
+}
+
+test "a visitor for a beat that has gone by comes on the very next lap, and then stays away" {
+  tab = open_with(riff)
+  play_beats(tab, 10)
+  tab.click("Mark bar 1, beat 3")
+  tab.type("How often it swims", "1 lap in 2")
+  tab.click("Add C′")
+  expect has_fish(tab, "Bar 1, beat 3: C′, one lap in 2") and has_fish(tab, "Bar 1, beat 3: G")
+  play_beats(tab, 25)
+  expect caption(tab)[1].starts_with("Snapped at C′")
+  play_beats(tab, 32)
+  expect caption(tab)[1].starts_with("Expected G")
+}
+
+test "the mark is moved by the arrow keys, and removed by a second click or its button" {
+  tab = open_with(riff)
+  tab.click("Mark bar 1, beat 1")
+  tab.press("left")
+  expect tab.is_visible("A snap at bar 8, beat 4")
+  tab.click("Mark bar 8, beat 4")
+  expect offer(tab).is_empty()
+  tab.click("Mark bar 3, beat 1")
+  tab.click("Remove the mark")
+  expect offer(tab).is_empty() and tab.count(css(".ghost-fish")) == 0
+}
+
+test "the gauge draws each beat's next surprise and its last, against the threshold" {
+  tab = open_with("1351 37.. .... .... .... .... .... ....")
+  expect tab.count(css(".gauge .next")) == 6 and tab.count(css(".gauge .last")) == 0
+
+  // The logarithms of 126.3 and 16 are 6.98 and 4, out of 8.
+  expect tab.attribute(css("#moment-5 .next.is-snap"), "style") == "height: 87.3%;"
+  expect tab.attribute(css(".gauge .threshold"), "style") == "bottom: 50%;"
+  play_beats(tab, 6)
+  expect tab.attribute(css("#moment-5 .last.is-snap"), "style") == "bottom: 87.3%;"
+  expect tab.count(css("#moment-5 .next.is-snap")) == 0
+}
