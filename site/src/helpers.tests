@@ -37,3 +37,6 @@ pub data QuietSpeaker {}
 pub QuietSpeaker is Speaker {
   fn play(self, _sounds: [Sound], _lateness: Duration) {}
 }
+
+// Every sound that the page has made so far.
+pub fn played() -> List<Sound> { Speaker.play.calls.flat_map(call => call.args.sounds.list()) }

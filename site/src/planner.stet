@@ -7,6 +7,7 @@ import ./gauge { summary }
 import ./performance { Suggestion }
 import ./plan
 import ./player
+import ./preview
 import ./tune { Period, place_name, step_at }
 
 table Habit | label: Str   | period: Period? {
@@ -73,6 +74,7 @@ view Offer(suggestion: Suggestion) {
     <select aria-label="How often it swims" value={edit @habit}>
       for choice in Habit.all { <option value={choice.name}>{choice.label}</option> }
     </select>
+    <button on.click={preview.play(suggestion)}><Icon name={icons.headphones}/>"Preview"</button>
     <button class="accept" on.click={plan.accept(@habit.period)}>
       "Add {suggestion.note.label}"
     </button>

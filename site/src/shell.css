@@ -66,6 +66,20 @@
 
 .mood-wary .mantle { scale: 0.96 0.6 }
 
+.earmuffs path {
+  fill: none;
+  stroke: #b8324f;
+  stroke-width: 14;
+}
+
+.earmuffs ellipse {
+  fill: #ff8fa3;
+  stroke: #ff8fa3;
+  stroke-width: 16;
+  stroke-dasharray: 0 13;
+  stroke-linecap: round;
+}
+
 .eye { animation: blink 5s infinite }
 
 .pupil { transition: all 0.4s }

@@ -47,7 +47,7 @@ const top_ribs = trace_ribs(-88, 2)
 const bottom_ribs = trace_ribs(104, 1)
 
 // `openness` is a percentage.
-pub view GiantClam(openness: Int, mood: Mood) {
+pub view GiantClam(openness: Int, mood: Mood, wears_earmuffs: Bool) {
   // The first crack is the widest, so that its eyes show as soon as it peeps.
   live lift = highest_lift * (F64(openness) / 100.0).pow(0.55)
 
@@ -66,6 +66,16 @@ pub view GiantClam(openness: Int, mood: Mood) {
     <path class="shell" d={bottom_shell} fill="url(#bottom-shell)"/>
     <path class="ribs" d={bottom_ribs}/>
     <path class="rim" d={lip}/>
+    if wears_earmuffs { <Earmuffs/> }
+  </g>
+}
+
+view Earmuffs() {
+  <g class="earmuffs">
+    <path class="top" d="M-196 30V-4C-196 -140 196 -140 196 -4V30"/>
+    <g class="face">
+      for x in [-190, 190] { <ellipse cx={x} rx="34" ry="66"/> }
+    </g>
   </g>
 }
 

@@ -1,9 +1,7 @@
 import test_tabs { role }
-import ./helpers { QuietSpeaker, caption, open_with, play_beats, silence }
+import ./helpers { QuietSpeaker, caption, open_with, play_beats, played, silence }
 
 with test_tabs, Speaker = QuietSpeaker {}
-
-fn played() -> List<Sound> { Speaker.play.calls.flat_map(call => call.args.sounds.list()) }
 
 test "each fish is plucked, and only the snap has a thump" {
   tab = open_with("1353 1353 1353 1353 137. .... .... ....")

@@ -3,6 +3,7 @@ import ./clam { Hearing }
 import ./editor
 import ./fish
 import ./player
+import ./preview
 import ./shell { GiantClam }
 import ./tune { Time }
 
@@ -22,13 +23,13 @@ pub view Stage() {
       aria-label="The clam is {player.listener.openness()}% open"
     >
       <g class="reaction-{@reaction.name}">
-        <GiantClam openness={player.listener.openness()} mood={@mood}/>
+        <GiantClam openness={player.listener.openness()} mood={@mood} wears_earmuffs={preview.play.running}/>
       </g>
       <Shadows/>
       if @reaction == :snap { <Splash key={player.now}/> }
       if @mood == :asleep { <Snores/> } else { <Thought/> }
     </svg>
-    <p class="mood"><strong>{@mood.label}</strong><span>{describe(player.latest)}</span></p>
+    <p class="mood"><strong>{@mood.label}</strong><span>if preview.play.running { "It can't hear the preview." } else { {describe(player.latest)} }</span></p>
   </div>
 }
 
