@@ -1,4 +1,5 @@
 import widgets/tooltips
+import ./counts { Counts }
 import ./gauge { Gauge, Legend }
 import ./planner { Planner }
 import ./seabed { Seabed }
@@ -17,6 +18,7 @@ view Page() {
       <Legend/>
       <div class="side-panels"><Planner/></div>
       <Stage/>
+      <Counts/>
     </Seabed>
     <tooltips.Tooltips/>
   </main>

@@ -1,4 +1,5 @@
 // What the clam remembers: the notes that it has heard, in order, each fading a little every beat.
+import fields
 import ./notes { Note }
 
 // A note is remembered this strongly at first. It loses 1 a beat, so it lasts for four laps.
@@ -10,6 +11,8 @@ pub data Trace { note: Note, strength: Strength }
 
 // How often a phrase is remembered, and what those times add up to now that they've faded.
 pub data Count { times: Int = 0, strength: Int = 0 } where times >= 0 and strength >= 0
+
+pub Count is fields.Fields
 
 // The oldest trace comes first. Only `after` makes a memory that has anything in it.
 pub type Memory { pub readonly traces: List<Trace> }

@@ -1,4 +1,5 @@
 // The notes that the clam can hear, and the scales that a tune picks them from.
+import fields
 import json { Json }
 
 // One octave, a semitone at a time, so `Int(note)` is its distance above middle C.
@@ -17,6 +18,8 @@ pub table Note | label: Str {
   b            | "B"
   high_c       | "C′"
 }
+
+pub Note is fields.Fields
 
 const middle_c_hertz = 261.6256
 

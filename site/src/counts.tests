@@ -1,0 +1,51 @@
+import test_tabs { BrowserTab, css, role }
+import ./helpers { QuietSpeaker, open_with, play_beats }
+import ./speaker { Speaker }
+
+with test_tabs, Speaker = QuietSpeaker {}
+
+fn rows(tab: BrowserTab) -> List<Text> {
+  tab.texts(css(".counts tbody td")).chunks(6).list().map(cells => cells.join(" | "))
+}
+
+fn subject(tab: BrowserTab) -> Text { tab.texts(css(".subject")).join("") }
+
+// By the ninth beat, the strengths of C E G D E A C E run from 121 to 128. There are 13 + 996/128
+// points before the lead-in is counted, then 10 × (123 + 126)/128, and then 100 × 123/128.
+const eight_notes = "1352 3613 6... .... .... .... .... ...."
+
+const ninth_beat: List<Text> = [
+  "C′ | 0 | 0 | 0 | 1.0 | 0.7%",
+  "B | 0 | 0 | 0 | 1.0 | 0.7%",
+  "A | 0 | 0.98 of 1 | 0.98 of 1 | 11.8 | 8.7%",
+  "G | 0.96 of 1 | 0.96 of 1 | 0.96 of 1 | 107.7 | 79.0%",
+  "F | 0 | 0 | 0 | 1.0 | 0.7%",
+  "E | 0 | 0 | 2.93 of 3 | 3.9 | 2.9%",
+  "D | 0 | 0 | 0.97 of 1 | 2.0 | 1.4%",
+  "C | 0 | 0 | 1.94 of 2 | 2.9 | 2.2%",
+]
+
+test "a marked beat's counts can be read before it's played, and are the same afterward" {
+  tab = open_with(eight_notes)
+  tab.click("Mark bar 3, beat 1")
+  expect subject(tab) == "Bar 3, beat 1: A, surprise 11.6, a flinch"
+  expect tab.texts(css(".counts th"))[1..4] == ["After C E", "After E", "Anywhere"]
+  expect rows(tab) == ninth_beat
+  expect tab.texts(css(".footnote b")) == ["136.3"] and tab.texts(css(".played")) == ["A"]
+
+  play_beats(tab, 12)
+  expect rows(tab) != ninth_beat
+  tab.click(role(:tab, "Last time"))
+  expect rows(tab) == ninth_beat
+}
+
+test "with no mark, the counts follow the playhead" {
+  tab = open_with(eight_notes)
+  expect subject(tab) == "Bar 1, beat 1: C, surprise 13.0, a flinch"
+  expect rows(tab)[7] == "C | 0 | 0 | 0 | 1.0 | 7.7%"
+  play_beats(tab, 9)
+  expect rows(tab) == ninth_beat
+  tab.click(role(:tab, "Up next"))
+  expect subject(tab) == "Bar 3, beat 2: a rest"
+  expect tab.texts(css(".counts th"))[1] == "After E A"
+}
