@@ -18,6 +18,19 @@
   --gutter: 4rem;
 }
 
+/* The look's controls and popups take the colors of the water, in place of its grays. */
+:root, .dark {
+  --background: #08364f;
+  --popover: #08364f;
+  --card: #08364f;
+  --secondary: #14536f;
+  --muted: #14536f;
+  --accent: #1a617f;
+  --border: #24647f;
+  --input: #62a0b5;
+  --muted-foreground: var(--mist);
+}
+
 body {
   margin: 0;
   background: var(--abyss);
@@ -29,6 +42,7 @@ body {
   min-height: 100dvh;
   overflow-x: clip;
   color: var(--foam);
+  accent-color: var(--sun);
   background: linear-gradient(#0b7892, #0a5f82 14rem, #0a4a6e 26rem);
 }
 

@@ -2,6 +2,7 @@ import widgets/tooltips
 import ./counts { Counts }
 import ./gauge { Gauge, Legend }
 import ./planner { Planner }
+import ./ruler { Ruler }
 import ./seabed { Seabed }
 import ./speaker { Speaker, WebAudio }
 import ./stage { Stage }
@@ -13,7 +14,7 @@ with Speaker = WebAudio {}
 view Page() {
   <main class="reef dark">
     <Toolbar/>
-    <div class="score"><Water/><Gauge/></div>
+    <div class="score"><Ruler/><Water/><Gauge/></div>
     <Seabed>
       <Legend/>
       <div class="side-panels"><Planner/></div>

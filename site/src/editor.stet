@@ -1,48 +1,67 @@
-// The piece that's being worked on. It's saved in the browser, and changes to its tune can be undone.
+// The piece that's being worked on, which is saved in the browser, and its history for Undo.
 import extra/undo
 import storage
 import ./clam { Threshold }
-import ./piece { Piece }
-import ./songs
+import ./piece { Piece, Tempo }
+import ./songs { Song }
 import ./tune { Tune }
 
-var history = undo.History<Tune>.new(200)
+var history = undo.History<Piece>.new(200)
 
 // If another tab changes the piece, undoing here would erase that work.
-live saved = storage.slot("clam.piece", songs.first_song, on.outside_change: @history.clear())
+live saved = storage.slot("clam.piece", Song.lagoon.piece(), on.outside_change: @history.clear())
 
 pub live current: Piece = @saved.value
 pub live tune: Tune = @current.tune
 pub live can_undo = @history.can_undo()
 pub live can_redo = @history.can_redo()
 
-// Changes the tune as one step for Undo, and returns whether that made any difference.
-pub fn change(make_change: fn(edit Tune)) -> ignorable Bool {
-  var changed = copy @tune
-  make_change(edit changed)
-  if changed == @tune { return false }
-  @history.record(@tune)
-  save(changed)
+// Replaces the piece as one step for Undo, and returns whether that made any difference.
+pub fn replace_piece(piece: Piece) -> ignorable Bool {
+  if piece == @current { return false }
+  @history.record(@current)
+  @saved.set(piece)
+  @sliding = none
   true
+}
+
+pub fn change(make_change: fn(edit Tune)) -> ignorable Bool {
+  var piece = copy @current
+  make_change(edit piece.tune)
+  replace_piece(piece)
 }
 
 // Changes the tune as part of the previous step.
 pub fn amend(make_change: fn(edit Tune)) {
-  var changed = copy @tune
-  make_change(edit changed)
-  save(changed)
+  var piece = copy @current
+  make_change(edit piece.tune)
+  @saved.set(piece)
+}
+
+type Slider = tempo | threshold
+
+// The slider that made the latest step. Its next moves are part of that step.
+var sliding: Slider? = none
+
+pub fn set_tempo(tempo: Tempo) { slide(:tempo, Piece { ..@current, tempo }) }
+
+pub fn set_threshold(threshold: Threshold) { slide(:threshold, Piece { ..@current, threshold }) }
+
+fn slide(slider: Slider, piece: Piece) {
+  if @sliding == slider and @can_undo {
+    @saved.set(piece)
+  } else if replace_piece(piece) {
+    @sliding = slider
+  }
 }
 
 pub fn undo_change() {
-  var changed = copy @tune
-  if @history.undo(edit changed) { save(changed) }
+  var piece = copy @current
+  if @history.undo(edit piece) { @saved.set(piece) }
+  @sliding = none
 }
 
 pub fn redo_change() {
-  var changed = copy @tune
-  if @history.redo(edit changed) { save(changed) }
+  var piece = copy @current
+  if @history.redo(edit piece) { @saved.set(piece) }
 }
-
-pub fn set_threshold(threshold: Threshold) { @saved.change(it => it.threshold = threshold) }
-
-fn save(changed: Tune) { @saved.change(it => it.tune = copy changed) }

@@ -37,3 +37,13 @@ h1 {
   color: var(--mist);
   font-variant-numeric: tabular-nums;
 }
+
+.settings { gap: 0.5rem }
+
+.settings select { width: auto }
+
+.settings .slider { width: 13rem }
+
+.song { display: grid }
+
+.song small { color: var(--mist) }

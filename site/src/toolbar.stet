@@ -1,16 +1,32 @@
 // The bar along the top of the page.
 import icons { Icon }
+import widgets/menus
 import ./editor
+import ./notes { Scale }
+import ./piece { Piece, fastest_tempo, slowest_tempo }
+import ./plan
 import ./player
+import ./songs { Song }
 import ./speaker
 
 pub view Toolbar() {
   <header>
     <h1>"Surprise the Giant Clam"</h1>
     <Transport/>
+    <Settings/>
     <div class="group">
-      <Tool label="Undo" icon={icons.undo_2} disabled={not editor.can_undo} on.click={editor.undo_change()}/>
-      <Tool label="Redo" icon={icons.redo_2} disabled={not editor.can_redo} on.click={editor.redo_change()}/>
+      <Tool
+        label="Undo"
+        icon={icons.undo_2}
+        disabled={not editor.can_undo}
+        on.click={editor.undo_change()}
+      />
+      <Tool
+        label="Redo"
+        icon={icons.redo_2}
+        disabled={not editor.can_redo}
+        on.click={editor.redo_change()}
+      />
       <Tool
         label={if speaker.is_muted { "Unmute" } else { "Mute" }}
         icon={if speaker.is_muted { icons.volume_x } else { icons.volume_2 }}
@@ -23,7 +39,11 @@ pub view Toolbar() {
 view Transport() {
   <div class="group">
     <button class="play" on.click={player.toggle()}>
-      if player.is_playing { <Icon name={icons.pause}/>"Pause" } else { <Icon name={icons.play}/>"Play" }
+      if player.is_playing {
+        <Icon name={icons.pause}/>"Pause"
+      } else {
+        <Icon name={icons.play}/>"Play"
+      }
     </button>
     <Tool label="Play one beat" icon={icons.step_forward} on.click={player.step_once()}/>
     <Tool
@@ -34,6 +54,45 @@ view Transport() {
     />
     <span class="lap">"Lap {player.lap}"</span>
   </div>
+}
+
+view Settings() {
+  <div class="group settings">
+    <menus.Menu>
+      view label() { <Icon name={icons.fish}/>"Loops" }
+      for song in Song.all {
+        <menus.MenuItem aria-label={song.title} on.click={open_piece(song.piece())}>
+          <span class="song">{song.title}<small>{song.blurb}</small></span>
+        </menus.MenuItem>
+      }
+    </menus.Menu>
+    <select
+      aria-label="Scale"
+      value={editor.tune.scale}
+      on.change={editor.change(it => it.scale = value)}
+    >
+      for scale in Scale.all { <option value={scale.name}>{scale.label}</option> }
+    </select>
+    <label class="slider">
+      "Tempo"
+      <input
+        type="range"
+        aria-label="Tempo"
+        min={slowest_tempo}
+        max={fastest_tempo}
+        value={editor.current.tempo}
+        on.input={editor.set_tempo(value)}
+      />
+      <output>{editor.current.tempo}</output>
+    </label>
+  </div>
+}
+
+// A piece's tricks are timed for a clam that hears it from the start.
+pub fn open_piece(piece: Piece) {
+  editor.replace_piece(piece)
+  player.start_over()
+  plan.mark(none)
 }
 
 view Tool(label: Str, icon: icons.Drawing, ...button) {

@@ -1,0 +1,59 @@
+import test_tabs { BrowserTab, css, open_tab, role, wait }
+import ./helpers {
+  QuietSpeaker, caption, fish_count, has_fish, open_with, play_beats, played, riff,
+}
+import ./speaker { Speaker }
+
+with test_tabs, Speaker = QuietSpeaker {}
+
+fn pick(tab: BrowserTab, menu: Str, item: Str) {
+  tab.click(role(:button, menu))
+  tab.click(role(:menuitem, item))
+}
+
+test "a bar's menu copies it, repeats it and clears it" {
+  tab = open_with(".... .... .... .... .... .... .... 1.5.")
+  pick(tab, "Bar 8", "Copy to bar 1")
+  expect has_fish(tab, "Bar 1, beat 3: G") and fish_count(tab) == 4
+  pick(tab, "Bar 1", "Copy to every bar")
+  expect fish_count(tab) == 16
+  pick(tab, "Bar 2", "Clear this bar")
+  expect not has_fish(tab, "Bar 2, beat 1: C") and fish_count(tab) == 14
+}
+
+test "opening a loop brings a new clam, and Undo brings back the old loop with its settings" {
+  tab = open_with(riff)
+  play_beats(tab, 5)
+  pick(tab, "Loops", "Hiccup")
+  expect caption(tab)[1] == "It hasn't heard a thing yet."
+  expect [tab.value("Scale"), tab.value("Tempo"), tab.value("Threshold")] == ["dorian", "260", "8"]
+  tab.click("Undo")
+  expect [tab.value("Scale"), tab.value("Tempo"), tab.value("Threshold")] == ["major", "240", "16"]
+  expect fish_count(tab) == 32
+}
+
+test "a change of scale makes a familiar fish strange, and the counts keep the old note" {
+  tab = open_with(riff)
+  play_beats(tab, 17)
+  tab.type("Scale", "Minor")
+  tab.click("Play one beat")
+  expect caption(tab)[1].starts_with("Snapped at E♭") and played().has(:pluck(:e_flat))
+  expect tab.texts(css(".counts td b")) == ["C′", "B♭", "A♭", "G", "F", "E", "E♭", "D", "C"]
+}
+
+test "the tempo sets the beats in a minute, and a slide is undone in one step" {
+  tab = open_with(riff)
+  for tempo in ["200", "160", "120"] { tab.type("Tempo", tempo) }
+  tab.click("Play")
+  wait(4900ms)
+  expect played().count(sound => sound is :pluck(_)) == 10
+  tab.click("Undo")
+  expect tab.value("Tempo") == "240" and tab.is_disabled("Undo")
+}
+
+test "a saved piece that's damaged gives way to the first song" {
+  tab = open_tab("/")
+  tab.store(:local, "clam.piece", each(`{"tune":{"beats":[]}}`, `{"tempo":0}`, "clam"))
+  tab.reload()
+  expect fish_count(tab) == 26
+}
