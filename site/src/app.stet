@@ -1,3 +1,5 @@
+import widgets/dialog
+import widgets/toasts
 import widgets/tooltips
 import ./counts { Counts }
 import ./gauge { Gauge, Legend }
@@ -21,6 +23,8 @@ view Page() {
       <Stage/>
       <Counts/>
     </Seabed>
+    <dialog.ConfirmDialog/>
+    <toasts.ToastList/>
     <tooltips.Tooltips/>
   </main>
 }

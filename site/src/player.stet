@@ -2,6 +2,7 @@
 import ./clam { Clam, Hearing }
 import ./editor
 import ./performance { Performance }
+import ./piece { Piece }
 import ./sounds { sounds_of }
 import ./speaker
 import ./tune { Step, lap_at, step_at }
@@ -36,6 +37,12 @@ pub fn start_over() {
   pause()
   @performance = Performance {}
   @past = Map()
+}
+
+// A piece's tricks are timed for a clam that hears it from the start.
+pub fn open(piece: Piece) {
+  editor.replace_piece(piece)
+  start_over()
 }
 
 task keep_time {

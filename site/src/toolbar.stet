@@ -3,13 +3,15 @@ import icons { Icon }
 import widgets/menus
 import ./editor
 import ./notes { Scale }
-import ./piece { Piece, fastest_tempo, slowest_tempo }
-import ./plan
+import ./piece { fastest_tempo, slowest_tempo }
 import ./player
+import ./sharing { ShareDialog }
 import ./songs { Song }
 import ./speaker
 
 pub view Toolbar() {
+  var is_sharing = false
+
   <header>
     <h1>"Surprise the Giant Clam"</h1>
     <Transport/>
@@ -32,7 +34,9 @@ pub view Toolbar() {
         icon={if speaker.is_muted { icons.volume_x } else { icons.volume_2 }}
         on.click={speaker.toggle_mute()}
       />
+      <Tool label="Share" icon={icons.share_2} on.click={@is_sharing = true}/>
     </div>
+    if @is_sharing { <ShareDialog on.close={@is_sharing = false}/> }
   </header>
 }
 
@@ -61,7 +65,7 @@ view Settings() {
     <menus.Menu>
       view label() { <Icon name={icons.fish}/>"Loops" }
       for song in Song.all {
-        <menus.MenuItem aria-label={song.title} on.click={open_piece(song.piece())}>
+        <menus.MenuItem aria-label={song.title} on.click={player.open(song.piece())}>
           <span class="song">{song.title}<small>{song.blurb}</small></span>
         </menus.MenuItem>
       }
@@ -86,13 +90,6 @@ view Settings() {
       <output>{editor.current.tempo}</output>
     </label>
   </div>
-}
-
-// A piece's tricks are timed for a clam that hears it from the start.
-pub fn open_piece(piece: Piece) {
-  editor.replace_piece(piece)
-  player.start_over()
-  plan.mark(none)
 }
 
 view Tool(label: Str, icon: icons.Drawing, ...button) {
