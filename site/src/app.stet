@@ -3,6 +3,7 @@ import widgets/toasts
 import widgets/tooltips
 import ./counts { Counts }
 import ./gauge { Gauge, Legend }
+import ./pearls { Pearls }
 import ./planner { Planner }
 import ./ruler { Ruler }
 import ./seabed { Seabed }
@@ -19,7 +20,7 @@ view Page() {
     <div class="score"><Ruler/><Water/><Gauge/></div>
     <Seabed>
       <Legend/>
-      <div class="side-panels"><Planner/></div>
+      <div class="side-panels"><Planner/><Pearls/></div>
       <Stage/>
       <Counts/>
     </Seabed>

@@ -1,13 +1,17 @@
 // The one real clam, and the clock that plays the tune to it. No other file can change the clam.
 import ./clam { Clam, Hearing }
+import ./dares { Judge }
 import ./editor
+import ./pearls
 import ./performance { Performance }
 import ./piece { Piece }
+import ./plan
 import ./sounds { sounds_of }
 import ./speaker
 import ./tune { Step, lap_at, step_at }
 
 var performance = Performance {}
+var judge = Judge()
 
 pub var is_playing = false
 
@@ -36,6 +40,7 @@ pub fn step_once() {
 pub fn start_over() {
   pause()
   @performance = Performance {}
+  @judge = Judge()
   @past = Map()
 }
 
@@ -70,5 +75,6 @@ fn play_beat(lateness: Duration) {
   }
 
   speaker.play(sounds, lateness: lateness)
+  for dare in @judge.watch(@now, hearing, later.clam.mood(), plan.marked) { pearls.award(dare) }
   @performance = later
 }

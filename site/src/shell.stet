@@ -46,8 +46,11 @@ const bottom_shell = "{lip}C196 70 110 108 0 108C-110 108 -196 70 -196 0Z"
 const top_ribs = trace_ribs(-88, 2)
 const bottom_ribs = trace_ribs(104, 1)
 
+// Where each pearl rests on the lower lip, in the order that they're earned.
+const pearl_places = [0, -112, 112, -84, 84]
+
 // `openness` is a percentage.
-pub view GiantClam(openness: Int, mood: Mood, wears_earmuffs: Bool) {
+pub view GiantClam(openness: Int, mood: Mood, pearls: Int, wears_earmuffs: Bool) {
   // The first crack is the widest, so that its eyes show as soon as it peeps.
   live lift = highest_lift * (F64(openness) / 100.0).pow(0.55)
 
@@ -56,6 +59,9 @@ pub view GiantClam(openness: Int, mood: Mood, wears_earmuffs: Bool) {
     <ellipse class="footprint" cy="98" rx="205" ry="24"/>
     <rect class="throat" x="-176" width="352" rx="70"/>
     <g class="face"><Eye x={-42}/><Eye x={42}/></g>
+    <g class="pearls">
+      for i in 0..pearls { <circle cx={pearl_places[i]} cy="-36" r="15" fill="url(#pearl)"/> }
+    </g>
     <g class="top">
       <Mantle/>
       <path class="shell" d={top_shell} fill="url(#top-shell)"/>
@@ -113,5 +119,10 @@ view Paints() {
       <stop stop-color="#fdeedd"/>
       <stop offset="1" stop-color="#c996a0"/>
     </linearGradient>
+    <radialGradient id="pearl" cx="0.35" cy="0.3" r="0.8">
+      <stop offset="0.2" stop-color="white"/>
+      <stop offset="0.6" stop-color="#f3c9ec"/>
+      <stop offset="1" stop-color="#a99ce8"/>
+    </radialGradient>
   </defs>
 }

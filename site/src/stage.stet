@@ -2,6 +2,7 @@
 import ./clam { Hearing }
 import ./editor
 import ./fish
+import ./pearls
 import ./player
 import ./preview
 import ./shell { GiantClam }
@@ -23,7 +24,7 @@ pub view Stage() {
       aria-label="The clam is {player.listener.openness()}% open"
     >
       <g class="reaction-{@reaction.name}">
-        <GiantClam openness={player.listener.openness()} mood={@mood} wears_earmuffs={preview.play.running}/>
+        <GiantClam openness={player.listener.openness()} mood={@mood} pearls={pearls.count} wears_earmuffs={preview.play.running}/>
       </g>
       <Shadows/>
       if @reaction == :snap { <Splash key={player.now}/> }

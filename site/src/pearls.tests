@@ -1,0 +1,25 @@
+import test_tabs { css }
+import ./helpers { QuietSpeaker, open_with, play_beats, riff, silence }
+import ./speaker { Speaker }
+
+with test_tabs, Speaker = QuietSpeaker {}
+
+test "pearls are earned once each, shown in the clam, and kept" {
+  tab = open_with(riff)
+  play_beats(tab, 64)
+  expect tab.texts(css(".earned b")) == ["Lullaby"] and tab.count(css(".toast")) == 1
+
+  tab.click("Mark bar 1, beat 2")
+  tab.click("Add C′")
+  play_beats(tab, 2)
+  expect tab.is_visible("You earned a pearl: Rude awakening")
+  tab.reload()
+  expect tab.texts(css(".earned b")) == ["Lullaby", "On the mark", "Rude awakening"]
+  expect tab.is_visible("3 of 5") and tab.count(css(".clam .pearls circle")) == 3
+}
+
+test "silence puts the clam to sleep too, but isn't a lullaby" {
+  tab = open_with(silence)
+  play_beats(tab, 110)
+  expect tab.is_visible("Asleep") and tab.is_visible("0 of 5")
+}
