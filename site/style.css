@@ -42,11 +42,8 @@ body {
   min-height: 100dvh;
   overflow-x: clip;
   color: var(--foam);
-  accent-color: var(--sun);
   background: linear-gradient(#0b7892, #0a5f82 14rem, #0a4a6e 26rem);
 }
-
-.score { padding-right: 1rem }
 
 .side-panels {
   display: grid;
@@ -92,6 +89,10 @@ body {
 .slider output {
   min-width: 3ch;
   font-variant-numeric: tabular-nums;
+}
+
+@media (width < 1120px) {
+  :root { --gutter: 3.3rem }
 }
 
 @media (prefers-reduced-motion: reduce) {

@@ -1,23 +1,23 @@
 import widgets/dialog
 import widgets/toasts
 import widgets/tooltips
+import ./commands
 import ./counts { Counts }
-import ./gauge { Gauge, Legend }
+import ./gauge { Legend }
 import ./pearls { Pearls }
 import ./planner { Planner }
-import ./ruler { Ruler }
+import ./score { Score }
 import ./seabed { Seabed }
 import ./speaker { Speaker, WebAudio }
 import ./stage { Stage }
 import ./toolbar { Toolbar }
-import ./water { Water }
 
 with Speaker = WebAudio {}
 
 view Page() {
-  <main class="reef dark">
+  <main class="reef dark" on.keydown={commands.press(event)}>
     <Toolbar/>
-    <div class="score"><Ruler/><Water/><Gauge/></div>
+    <Score/>
     <Seabed>
       <Legend/>
       <div class="side-panels"><Planner/><Pearls/></div>

@@ -101,3 +101,7 @@
 }
 
 .key-threshold { width: 16px }
+
+@media (width < 1120px) {
+  .title { background: #0a5f82 }
+}

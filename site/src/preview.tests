@@ -1,4 +1,4 @@
-import test_tabs { css, wait }
+import test_tabs { css, role, wait }
 import ./helpers { QuietSpeaker, caption, open_with, play_beats, played, riff }
 import ./speaker { Speaker }
 
@@ -48,7 +48,7 @@ test "a preview pauses the loop" {
   tab.click("Preview")
   expect tab.count(css(".earmuffs")) == 1
   wait(3s)
-  expect tab.is_visible("Play") and caption(tab)[1] == "Flinched at C: surprise 13.0"
+  expect tab.is_visible(role(:button, "Play")) and caption(tab)[1] == "Flinched at C: surprise 13.0"
 }
 
 test "anything that makes a preview out of date stops it" {

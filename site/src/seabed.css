@@ -62,3 +62,18 @@
   from { transform: skewX(-6deg) }
   to { transform: skewX(6deg) }
 }
+
+/* The score may be scrolled here, so the beam wouldn't line up with it. */
+@media (width < 1120px) {
+  .seabed {
+    grid-template-columns: repeat(auto-fit, minmax(min(100%, 350px), 1fr));
+    align-content: start;
+    align-items: start;
+    padding: 1.6rem 0.6rem 1rem;
+    background: linear-gradient(transparent 20rem, #ecdfb4 0);
+  }
+
+  .scenery { height: 24rem }
+
+  .sunbeam { display: none }
+}

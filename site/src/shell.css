@@ -29,14 +29,19 @@
   stroke-linejoin: round;
 }
 
-.ribs, .rim, .mantle, .closed-eye {
+.ribs, .ridge, .rim, .mantle, .closed-eye {
   fill: none;
   stroke-linecap: round;
 }
 
 .ribs {
-  stroke: rgb(168 104 120 / 0.3);
-  stroke-width: 7;
+  stroke: rgb(168 104 120 / 0.45);
+  stroke-width: 4.5;
+}
+
+.ridge {
+  stroke: rgb(255 255 255 / 0.6);
+  stroke-width: 4;
 }
 
 .rim {

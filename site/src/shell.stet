@@ -1,4 +1,5 @@
 // The picture of the giant clam. Its lips meet along y = 0, and its middle is at x = 0.
+import math { pi }
 import ./clam { Mood }
 
 const half_width = 196
@@ -28,23 +29,40 @@ fn trace_lip() -> Text {
   path
 }
 
-// Grooves that run from the lip to the hinge, which is `reach` above or below it.
-fn trace_ribs(reach: Int, first_edge: Int) -> Text {
+// A point on the outline of the top shell, which is half an ellipse.
+fn crest(edge: Int) -> Text {
+  angle = pi * F64(edge) / F64(2 * folds)
+  "{(-F64(half_width) * angle.cos()).round()} {(-84.0 * angle.sin()).round()}"
+}
+
+// Each fold of the top shell ends in a lobe. This runs from right to left.
+fn trace_lobes() -> Text {
   var path = ""
-  for edge in first_edge..2 * folds by 2 {
+  for fold in reverse 0..folds { path.add("A62 50 0 0 0 {crest(2 * fold)}") }
+
+  path
+}
+
+fn trace_top_ribs() -> Text {
+  List.filled_by(folds - 1, i => "M{lip_x(2 * i + 2)} {lip_y(2 * i + 2)}L{crest(2 * i + 2)}").join("")
+}
+
+// These fan out from the hinge, which is down in the sand.
+fn trace_bottom_ribs() -> Text {
+  var path = ""
+  for edge in 1..2 * folds by 2 {
     x = lip_x(edge)
-    hinge_y = reach - reach * x * x / 260_000
-    path.add("M{x} {lip_y(edge)}Q{x * 9 / 10} {hinge_y * 2 / 3} {x * 2 / 5} {hinge_y}")
+    path.add("M{x} {lip_y(edge)}Q{x * 4 / 5} 62 {x / 4} 104")
   }
 
   path
 }
 
 const lip = trace_lip()
-const top_shell = "{lip}C196 -58 110 -92 0 -92C-110 -92 -196 -58 -196 0Z"
-const bottom_shell = "{lip}C196 70 110 108 0 108C-110 108 -196 70 -196 0Z"
-const top_ribs = trace_ribs(-88, 2)
-const bottom_ribs = trace_ribs(104, 1)
+const top_shell = "{lip}{trace_lobes()}Z"
+const bottom_shell = "{lip}C176 58 90 110 0 110C-90 110 -176 58 -196 0Z"
+const top_ribs = trace_top_ribs()
+const bottom_ribs = trace_bottom_ribs()
 
 // Where each pearl rests on the lower lip, in the order that they're earned.
 const pearl_places = [0, -112, 112, -84, 84]
@@ -56,7 +74,7 @@ pub view GiantClam(openness: Int, mood: Mood, pearls: Int, wears_earmuffs: Bool)
 
   <g class="clam mood-{mood.name}" style.--lift="{@lift.round_to(1)}px">
     <Paints/>
-    <ellipse class="footprint" cy="98" rx="205" ry="24"/>
+    <ellipse class="footprint" cy="98" rx="175" ry="24"/>
     <rect class="throat" x="-176" width="352" rx="70"/>
     <g class="face"><Eye x={-42}/><Eye x={42}/></g>
     <g class="pearls">
@@ -66,11 +84,14 @@ pub view GiantClam(openness: Int, mood: Mood, pearls: Int, wears_earmuffs: Bool)
       <Mantle/>
       <path class="shell" d={top_shell} fill="url(#top-shell)"/>
       <path class="ribs" d={top_ribs}/>
+      <path class="ridge" d={lip} transform="translate(0 -34) scale(0.88 0.7)"/>
       <path class="rim" d={lip}/>
     </g>
     <Mantle/>
     <path class="shell" d={bottom_shell} fill="url(#bottom-shell)"/>
     <path class="ribs" d={bottom_ribs}/>
+    <path class="ridge" d={lip} transform="translate(0 36) scale(0.86 0.8)"/>
+    <path class="ridge" d={lip} transform="translate(0 68) scale(0.64 0.6)"/>
     <path class="rim" d={lip}/>
     if wears_earmuffs { <Earmuffs/> }
   </g>

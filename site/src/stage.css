@@ -116,3 +116,12 @@ text {
   30% { opacity: 1 }
   to { opacity: 0; translate: 60px -80px }
 }
+
+@media (width < 1120px) {
+  .stage {
+    grid-column: 1 / -1;
+    order: -1;
+  }
+
+  svg { height: 16rem }
+}

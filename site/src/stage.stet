@@ -8,7 +8,7 @@ import ./preview
 import ./shell { GiantClam }
 import ./tune { Time }
 
-const shadow_spacing = 120
+const shadow_spacing = 96
 
 // This many shadows are drawn on each side of the clam.
 const shadow_reach = 7
@@ -65,7 +65,7 @@ view Shadow(time: Time) {
     style.translate="{ahead * shadow_spacing}px {70 - degree * 26}px"
     style.opacity={1.0 - F64(ahead.abs()) / F64(shadow_reach)}
   >
-    <path d={fish.outline} transform="scale(2.1 1.7) translate(-24 -14)"/>
+    <path d={fish.outline} transform="scale(1.8 1.5) translate(-24 -14)"/>
   </g>
 }
 

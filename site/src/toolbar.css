@@ -47,3 +47,38 @@ h1 {
 .song { display: grid }
 
 .song small { color: var(--mist) }
+
+@media (width < 640px) {
+  header {
+    gap: 0.3rem 0;
+    padding: 0.5rem 0.6rem;
+  }
+
+  h1 {
+    width: 100%;
+    font-size: 1.15rem;
+  }
+
+  .group:not(.settings) { gap: 0 }
+
+  .group .icon {
+    width: 2rem;
+    min-width: 0;
+  }
+
+  .play { width: 5.6rem }
+
+  .lap {
+    position: absolute;
+    top: 0.6rem;
+    right: 0.6rem;
+    text-align: right;
+  }
+
+  .settings {
+    order: 1;
+    width: 100%;
+  }
+
+  .settings .slider { flex: 1; min-width: 0 }
+}

@@ -2,6 +2,7 @@
 import icons { Icon }
 import widgets/menus
 import ./editor
+import ./help { HelpDialog }
 import ./notes { Scale }
 import ./piece { fastest_tempo, slowest_tempo }
 import ./player
@@ -11,6 +12,7 @@ import ./speaker
 
 pub view Toolbar() {
   var is_sharing = false
+  var shows_help = false
 
   <header>
     <h1>"Surprise the Giant Clam"</h1>
@@ -35,7 +37,9 @@ pub view Toolbar() {
         on.click={speaker.toggle_mute()}
       />
       <Tool label="Share" icon={icons.share_2} on.click={@is_sharing = true}/>
+      <Tool label="Help" icon={icons.circle_question_mark} on.click={@shows_help = true}/>
     </div>
+    if @shows_help { <HelpDialog on.close={@shows_help = false}/> }
     if @is_sharing { <ShareDialog on.close={@is_sharing = false}/> }
   </header>
 }

@@ -81,3 +81,7 @@
 @media (pointer: coarse) {
   .lane { height: 2.2rem }
 }
+
+@media (width < 1120px) {
+  .note-name { background: #0a5f82 }
+}

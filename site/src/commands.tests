@@ -1,0 +1,37 @@
+import test_tabs { role }
+import ./helpers { QuietSpeaker, caption, fish_count, open_with, riff, silence }
+import ./speaker { Speaker }
+
+with test_tabs, Speaker = QuietSpeaker {}
+
+test "Space plays and pauses, even just after a click on a fish" {
+  tab = open_with(silence)
+  tab.press("space")
+  expect tab.is_visible("Pause")
+  tab.click("Bar 1, beat 1: C")
+  tab.press("space")
+  expect tab.is_visible(role(:button, "Play")) and fish_count(tab) == 1
+}
+
+test "Space on another button presses only that button" {
+  tab = open_with(riff)
+  tab.press_in("Mute", "space")
+  expect tab.is_visible("Unmute") and tab.is_visible(role(:button, "Play"))
+}
+
+test "there are keys to step, mute, undo and redo" {
+  tab = open_with(silence)
+  tab.click("Bar 1, beat 1: C")
+  tab.press("ctrl+z")
+  expect fish_count(tab) == 0
+  for key in ["ctrl+shift+z", "n", "m"] { tab.press(key) }
+  expect caption(tab)[1] == "Flinched at C: surprise 13.0" and tab.is_visible("Unmute")
+}
+
+test "the help opens and closes" {
+  tab = open_with(riff)
+  tab.click("Help")
+  expect tab.is_visible(role(:dialog, "How the clam thinks")) and tab.is_visible("Play or pause")
+  tab.press("escape")
+  expect not tab.is_visible("Play or pause")
+}

@@ -1,0 +1,41 @@
+// The ruler, the water and the gauge, which scroll sideways together on a narrow screen.
+import ./commands
+import ./gauge { Gauge }
+import ./player
+import ./ruler { Ruler }
+import ./tune { beats_per_bar }
+import ./water { Water }
+
+// A beat's width in pixels whenever the score has to scroll.
+const narrowest_beat = 32
+
+// While this runs, the score stays where the player put it.
+action hold_still() {
+  restart if running
+
+  await sleep(8s)
+}
+
+task follow_playhead {
+  restart on player.playhead
+
+  step = player.playhead else 0
+  if step % beats_per_bar == 0 and not hold_still.running {
+    Window.scroll("score", step * narrowest_beat, 0)
+  }
+}
+
+pub view Score() {
+  <div
+    id="score"
+    class="score"
+    on.pointerdown={hold_still()}
+    on.wheel={hold_still()}
+    on.keydown={hold_still()}
+  >
+    <div class="sheet" style.--beats-width="{tune.step_count * narrowest_beat}px">
+      <Ruler/>
+      <div on.keydown={commands.take_space(event)}><Water/><Gauge/></div>
+    </div>
+  </div>
+}
