@@ -19,16 +19,18 @@
 }
 
 /* The look's controls and popups take the colors of the water, in place of its grays. */
-:root, .dark {
-  --background: #08364f;
-  --popover: #08364f;
-  --card: #08364f;
-  --secondary: #14536f;
-  --muted: #14536f;
-  --accent: #1a617f;
-  --border: #24647f;
-  --input: #62a0b5;
-  --muted-foreground: var(--mist);
+@media screen {
+  .reef {
+    --background: #08364f;
+    --popover: #08364f;
+    --card: #08364f;
+    --secondary: #14536f;
+    --muted: #14536f;
+    --accent: #1a617f;
+    --border: #24647f;
+    --input: #62a0b5;
+    --muted-foreground: var(--mist);
+  }
 }
 
 body {

@@ -37,6 +37,7 @@
 .tallies :global(:is(th, td)) {
   height: 22px;
   padding: 0 3px;
+  vertical-align: middle;
   border-color: rgb(255 255 255 / 0.08);
   background: none;
   font-size: 12px;

@@ -71,7 +71,11 @@ view Offer(suggestion: Suggestion) {
     </p>
   </div>
   <div class="choices">
-    <select aria-label="How often it swims" value={edit @habit}>
+    <select
+      aria-label="How often it swims"
+      data-tip="A fish that skips laps is forgotten, so it can work again."
+      value={edit @habit}
+    >
       for choice in Habit.all { <option value={choice.name}>{choice.label}</option> }
     </select>
     <button on.click={preview.play(suggestion)}><Icon name={icons.headphones}/>"Preview"</button>

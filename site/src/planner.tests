@@ -49,7 +49,9 @@ test "a visitor for a beat that has gone by comes on the very next lap, and then
   tab.type("How often it swims", "1 lap in 2")
   tab.click("Add C′")
   expect has_fish(tab, "Bar 1, beat 3: C′, one lap in 2") and has_fish(tab, "Bar 1, beat 3: G")
+  expect tab.count(css(".away")) == 1 and tab.count(css("#spot-2-4 .away")) == 1
   play_beats(tab, 25)
+  expect tab.count(css(".away")) == 1 and tab.count(css("#spot-2-7 .away")) == 1
   expect caption(tab)[1].starts_with("Snapped at C′")
   play_beats(tab, 32)
   expect caption(tab)[1].starts_with("Expected G")

@@ -8,7 +8,7 @@ import ./piece { Piece }
 import ./plan
 import ./sounds { sounds_of }
 import ./speaker
-import ./tune { Step, lap_at, step_at }
+import ./tune { Step, Time, lap_at, step_at }
 
 var performance = Performance {}
 var judge = Judge()
@@ -17,6 +17,9 @@ pub var is_playing = false
 
 // How the clam took each step, the last time that it came around.
 pub var past = Map<Step, Hearing>()
+
+// When the clam last snapped.
+pub var last_snap: Time? = none
 
 pub live now = @performance.now
 pub live listener: Clam = @performance.clam
@@ -42,6 +45,7 @@ pub fn start_over() {
   @performance = Performance {}
   @judge = Judge()
   @past = Map()
+  @last_snap = none
 }
 
 // A piece's tricks are timed for a clam that hears it from the start.
@@ -68,6 +72,7 @@ task keep_time {
 fn play_beat(lateness: Duration) {
   (hearing, later) = @performance.next(editor.tune, editor.current.threshold)
   @past[step_at(@now)] = hearing
+  if hearing.reaction == :snap { @last_snap = @now }
 
   var sounds = sounds_of(hearing)
   if @now % 2 == 0 and later.clam.openness() > 0 {

@@ -24,13 +24,24 @@ pub view Stage() {
       aria-label="The clam is {player.listener.openness()}% open"
     >
       <g class="reaction-{@reaction.name}">
-        <GiantClam openness={player.listener.openness()} mood={@mood} pearls={pearls.count} wears_earmuffs={preview.play.running}/>
+        <GiantClam
+          openness={player.listener.openness()}
+          mood={@mood}
+          pearls={pearls.count}
+          wears_earmuffs={preview.play.running}
+        />
       </g>
       <Shadows/>
-      if @reaction == :snap { <Splash key={player.now}/> }
+      // A splash outlasts its beat, and fades out by itself.
+      if player.last_snap is some(time) { <Splash key={time}/> }
       if @mood == :asleep { <Snores/> } else { <Thought/> }
     </svg>
-    <p class="mood"><strong>{@mood.label}</strong><span>if preview.play.running { "It can't hear the preview." } else { {describe(player.latest)} }</span></p>
+    <p class="mood">
+      <strong>{@mood.label}</strong>
+      <span>
+        if preview.play.running { "It can't hear the preview." } else { {describe(player.latest)} }
+      </span>
+    </p>
   </div>
 }
 

@@ -25,12 +25,12 @@ test "the clam learns a riff, opens, and is bored to sleep" {
 test "it snaps shut at a strange note, and not before" {
   tab = open_with("1353 1353 1353 1353 137. .... .... ....")
   play_beats(tab, 18)
-  expect tab.count(css(".splash")) == 0
+  expect tab.count(css(".reaction-snap")) == 0
   tab.click("Play one beat")
-  expect tab.count(css(".splash")) == 1 and tab.is_visible(role(:img, "The clam is 0% open"))
+  expect tab.count(css(".reaction-snap")) == 1 and tab.is_visible(role(:img, "The clam is 0% open"))
   expect caption(tab)[0] == "Shut tight"
   tab.click("Play one beat")
-  expect caption(tab) == ["Wary", "A rest."]
+  expect caption(tab) == ["Wary", "A rest."] and tab.count(css(".splash")) == 1
 }
 
 test "the beat that's heard is lit, and the next fish's shadow is over the clam" {

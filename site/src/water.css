@@ -59,7 +59,10 @@
   animation: bob 1.4s ease-in-out infinite alternate;
 }
 
-.lit .swimmer {
+/* A visitor and the regular fish share a beat, and this one won't sound next time. */
+.swimmer.away { opacity: 0.45 }
+
+.lit .swimmer:not(.away) {
   scale: 1.35;
   transition: none;
 }

@@ -6,7 +6,7 @@ import ./plan
 import ./player
 import ./preview
 import ./speaker
-import ./tune { Step, beats_per_bar, place_name, step_count }
+import ./tune { Step, beats_per_bar, next_arrival, place_name, step_count }
 
 data Spot { step: Step, degree: Degree }
 
@@ -101,6 +101,9 @@ pub view Water() {
 view SpotButton(spot: Spot) {
   live beat = editor.tune.beats[spot.step]
   live visitor = if @beat.visitor?.degree == spot.degree { @beat.visitor } else { none }
+  // While the loop plays, the lit beat shows the fish that has just sounded.
+  live arrival = next_arrival(spot.step, max(player.now - Int(player.is_playing), 0))
+  live is_away = editor.tune.has_fish(spot.step, spot.degree) and editor.tune.degree_at(@arrival) != spot.degree
   live name = "{place_name(spot.step)}: {editor.tune.scale.note(spot.degree).label}"
 
   <button
@@ -117,7 +120,7 @@ view SpotButton(spot: Spot) {
     on.pointerenter={drag_to(spot)}
     on.click={toggle(spot, event)}
   >
-    <span class="swimmer" style.animation-delay="{spot.step * -170}ms">
+    <span class="swimmer" class.away={@is_away} style.animation-delay="{spot.step * -170}ms">
       if @visitor is some(rare) {
         <LanternFish/>
         <small>"1/{rare.period}"</small>
