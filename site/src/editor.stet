@@ -1,6 +1,6 @@
 // The piece that's being worked on, which is saved in the browser, and its history for Undo.
-import extra/undo
 import storage
+import extra/undo
 import ./clam { Threshold }
 import ./piece { Piece, Tempo }
 import ./songs { Song }

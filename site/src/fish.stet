@@ -2,7 +2,8 @@
 import ./notes { Degree }
 
 // This is 48 wide and 28 high.
-pub const outline = "M2 14C7 5 15 3 23 5Q28 0 33 3L31 8L36 12L46 5Q42 14 46 23L36 16Q26 26 16 24Q7 23 2 14Z"
+pub const outline =
+  "M2 14C7 5 15 3 23 5Q28 0 33 3L31 8L36 12L46 5Q42 14 46 23L36 16Q26 26 16 24Q7 23 2 14Z"
 
 const hues = [5, 28, 50, 105, 165, 205, 270, 325]
 

@@ -2,7 +2,7 @@
   position: relative;
   display: grid;
   grid-template-columns: var(--gutter) repeat(32, minmax(0, 1fr));
-  height: clamp(3.6rem, 7vh, 6rem);
+  height: clamp(44px, 12vh - 40px, 90px);
 }
 
 .title {

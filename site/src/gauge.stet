@@ -14,7 +14,8 @@ fn height_of(surprise: Surprise) -> F64 {
   min((F64(surprise.tenths) / 10.0).log2() / doublings_shown * 100.0, 100.0).round_to(1)
 }
 
-expect [10, 160, 2560, 99999].map(tenths => height_of(Surprise { tenths })) == [0.0, 50.0, 100.0, 100.0]
+expect [10, 160, 2560, 99999].map(tenths => height_of(Surprise { tenths }))
+  == [0.0, 50.0, 100.0, 100.0]
 
 pub fn summary(hearing: Hearing) -> Text {
   note = hearing.sound else return "a rest"

@@ -9,7 +9,11 @@ import ./tune { Tune }
 // Opens the page with these bars saved, at a tempo of four beats a second.
 pub fn open_with(notation: Str) -> BrowserTab {
   tab = open_blank_tab()
-  tab.store(:local, "clam.piece", json.encode(Piece { tune: Tune { beats: songs.bars(notation) }, tempo: 240 }))
+  tab.store(:local, "clam.piece", json.encode(Piece {
+    tune: Tune { beats: songs.bars(notation) },
+    tempo: 240,
+  }))
+
   tab.visit("/")
   tab
 }
@@ -18,7 +22,9 @@ pub const silence = ".... .... .... .... .... .... .... ...."
 
 pub fn fish_count(tab: BrowserTab) -> Int { tab.count(css(".water .fish")) }
 
-pub fn has_fish(tab: BrowserTab, spot: Str) -> Bool { tab.attribute(spot, "aria-pressed") == "true" }
+pub fn has_fish(tab: BrowserTab, spot: Str) -> Bool {
+  tab.attribute(spot, "aria-pressed") == "true"
+}
 
 pub const riff = "1353 1353 1353 1353 1353 1353 1353 1353"
 

@@ -10,6 +10,8 @@ import ./sounds { sounds_of }
 import ./speaker
 import ./tune { Step, Time, lap_at, step_at }
 
+const warm_up = 80ms
+
 var performance = Performance {}
 var judge = Judge()
 
@@ -56,6 +58,10 @@ pub fn open(piece: Piece) {
 
 task keep_time {
   run while @is_playing
+
+  // Starting the sound takes a moment, which would otherwise come out of the first beat.
+  speaker.play([])
+  await sleep(warm_up)
 
   var due = Clock.monotonic()
   loop {

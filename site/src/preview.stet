@@ -51,6 +51,16 @@ fn force_of(suggestion: Suggestion) -> Int {
 task stop_when_stale {
   restart on player.now, plan.marked, editor.current
 
+  cancel()
+}
+
+task stop_for_the_loop {
+  run while player.is_playing
+
+  cancel()
+}
+
+fn cancel() {
   play.stop()
   @playhead = none
 }

@@ -20,7 +20,9 @@ view BarMenu(bar: Bar) {
       "Copy to bar {@following + 1}"
     </menus.MenuItem>
     <menus.MenuItem on.click={fill_with(bar)}>"Copy to every bar"</menus.MenuItem>
-    <menus.MenuItem on.click={editor.change(it => it.clear_bar(bar))}>"Clear this bar"</menus.MenuItem>
+    <menus.MenuItem on.click={editor.change(it => it.clear_bar(bar))}>
+      "Clear this bar"
+    </menus.MenuItem>
   </menus.Menu>
 }
 

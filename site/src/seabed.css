@@ -7,7 +7,7 @@
   grid-template-columns: minmax(0, 400px) minmax(300px, 1fr) minmax(0, 400px);
   gap: 0.5rem;
   align-items: center;
-  padding: 0.75rem 1rem;
+  padding: 1.2rem 1rem 0.5rem;
 }
 
 .scenery, .sunbeam {

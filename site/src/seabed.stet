@@ -13,11 +13,17 @@ pub view Seabed(children: view()) {
 view Sunbeam() {
   step = player.playhead else return
   (left, right) = (F64(step) * 100.0 / F64(step_count), F64(step + 1) * 100.0 / F64(step_count))
+
   <div class="sunbeam" style.--left="{left}%" style.--right="{right}%"></div>
 }
 
 view Scenery() {
-  <svg class="scenery" viewBox="0 0 1600 480" preserveAspectRatio="xMidYMax slice" aria-hidden="true">
+  <svg
+    class="scenery"
+    viewBox="0 0 1600 480"
+    preserveAspectRatio="xMidYMax slice"
+    aria-hidden="true"
+  >
     <defs>
       <linearGradient id="sand" x2="0" y2="1">
         <stop stop-color="#2f97a5"/>
@@ -31,9 +37,15 @@ view Scenery() {
     />
     for x in [70, 330, 545, 590, 1035, 1080, 1290, 1530] { <Kelp x={x}/> }
     <path fill="url(#sand)" d="M0 170Q250 130 520 160T1080 155T1600 150V480H0Z"/>
-    for row in 0..6 { <Ripple y={215 + row * row * 5 + row * 24} shift={row * 70 % 160}/> }
+    for row in 0..6 {
+      <Ripple y={215 + row * row * 5 + row * 24} shift={row * 70 % 160}/>
+    }
     for x in [180, 510, 1105, 1450] { <Coral x={x}/> }
-    <path class="starfish" transform="translate(1060 440)" d="M0 -16L6 -5L24 -5L10 3L15 14L0 8L-15 14L-10 3L-24 -5L-6 -5Z"/>
+    <path
+      class="starfish"
+      transform="translate(1060 440)"
+      d="M0 -16L6 -5L24 -5L10 3L15 14L0 8L-15 14L-10 3L-24 -5L-6 -5Z"
+    />
   </svg>
 }
 
@@ -54,7 +66,10 @@ view Ripple(y: Int, shift: Int) {
 view Coral(x: Int) {
   <g class="coral" transform="translate({x} 200)">
     for angle in [-52, -18, 16, 50] {
-      <path transform="rotate({angle})" d="M0 0Q-4 -28 0 -58M-2 -26Q-10 -36 -13 -50M-1 -34Q7 -40 10 -52"/>
+      <path
+        transform="rotate({angle})"
+        d="M0 0Q-4 -28 0 -58M-2 -26Q-10 -36 -13 -50M-1 -34Q7 -40 10 -52"
+      />
     }
   </g>
 }

@@ -44,7 +44,9 @@ fn trace_lobes() -> Text {
 }
 
 fn trace_top_ribs() -> Text {
-  List.filled_by(folds - 1, i => "M{lip_x(2 * i + 2)} {lip_y(2 * i + 2)}L{crest(2 * i + 2)}").join("")
+  List
+    .filled_by(folds - 1, i => "M{lip_x(2 * i + 2)} {lip_y(2 * i + 2)}L{crest(2 * i + 2)}")
+    .join("")
 }
 
 // These fan out from the hinge, which is down in the sand.
@@ -78,7 +80,9 @@ pub view GiantClam(openness: Int, mood: Mood, pearls: Int, wears_earmuffs: Bool)
     <rect class="throat" x="-176" width="352" rx="70"/>
     <g class="face"><Eye x={-42}/><Eye x={42}/></g>
     <g class="pearls">
-      for i in 0..pearls { <circle cx={pearl_places[i]} cy="-36" r="15" fill="url(#pearl)"/> }
+      for i in 0..pearls {
+        <circle cx={pearl_places[i]} cy="-36" r="15" fill="url(#pearl)"/>
+      }
     </g>
     <g class="top">
       <Mantle/>

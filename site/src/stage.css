@@ -8,7 +8,7 @@
 
 svg {
   width: 100%;
-  max-height: max(21rem, 43vh);
+  max-height: max(20rem, 43vh);
   overflow: visible;
 }
 
@@ -36,7 +36,6 @@ text {
 
 .shadow {
   fill: rgb(8 48 74 / 0.42);
-  filter: blur(1.5px);
   transition: translate var(--beat) linear, opacity var(--beat) linear;
 }
 

@@ -33,9 +33,9 @@ fn add_echo(context: BaseAudioContext, from: GainNode, to: GainNode, seconds: F6
 
 // A fish's note, like a thumb piano's: a round tone with a short, bright ping on top.
 pub fn Synth.pluck(self, hertz: F64, at: F64) {
-  _ = @tone(@wet, :sine, hertz, at, Envelope { peak: 0.34, decay: 1.3 })
-  _ = @tone(@wet, :triangle, hertz * 2.0, at, Envelope { peak: 0.09, decay: 0.45 })
-  _ = @tone(@wet, :sine, hertz * 5.04, at, Envelope { peak: 0.05, decay: 0.09 })
+  _ = @tone(@wet, :sine, hertz, at, Envelope { peak: 0.19, decay: 1.3 })
+  _ = @tone(@wet, :triangle, hertz * 2.0, at, Envelope { peak: 0.055, decay: 0.45 })
+  _ = @tone(@wet, :sine, hertz * 5.04, at, Envelope { peak: 0.03, decay: 0.09 })
 }
 
 // The shell slamming, with a `force` from 0 to 1. The upper parts are for small speakers, which
@@ -52,7 +52,7 @@ pub fn Synth.thump(self, force: F64, at: F64) {
 
 // The bubble that a flinch squeezes out.
 pub fn Synth.gulp(self, at: F64) {
-  bubble = @tone(@wet, :sine, 170.0, at, Envelope { peak: 0.22, attack: 0.02, decay: 0.2 })
+  bubble = @tone(@wet, :sine, 170.0, at, Envelope { peak: 0.13, attack: 0.02, decay: 0.2 })
   bubble.frequency.exponential_ramp_to_value_at_time(620, at + 0.14)
 }
 
@@ -60,7 +60,7 @@ pub fn Synth.gulp(self, at: F64) {
 pub fn Synth.hum(self, openness: F64, seconds: F64, at: F64) {
   mouth = BiquadFilterNode(@context, type: :lowpass, frequency: 180.0 + 620.0 * openness)
   mouth.connect(@dry)
-  swell = Envelope { peak: 0.008 + 0.04 * openness, attack: seconds * 0.35, decay: seconds * 4.0 }
+  swell = Envelope { peak: 0.005 + 0.028 * openness, attack: seconds * 0.35, decay: seconds * 4.0 }
 
   // C and G belong to every scale. The two Cs are slightly out of tune, which makes them shimmer.
   for hertz in [65.41, 98.0, 130.5, 131.2] { _ = @tone(mouth, :sawtooth, hertz, at, swell) }
@@ -69,7 +69,14 @@ pub fn Synth.hum(self, openness: F64, seconds: F64, at: F64) {
 data Envelope { peak: F64, attack: F64 = 0.004, decay: F64 }
 
 // Plays one oscillator, which stops by itself, and returns it so that its pitch can be bent.
-fn Synth.tone(self, output: AudioNode, shape: OscillatorType, hertz: F64, at: F64, envelope: Envelope) -> OscillatorNode {
+fn Synth.tone(
+  self,
+  output: AudioNode,
+  shape: OscillatorType,
+  hertz: F64,
+  at: F64,
+  envelope: Envelope,
+) -> OscillatorNode {
   end = at + envelope.attack + envelope.decay
   volume = GainNode(@context, gain: 0)
   volume.gain.set_value_at_time(0, at)

@@ -39,4 +39,6 @@ pub fn tallies(hearing: Hearing, scale: Scale) -> List<Tally> {
 }
 
 // Turns a strength or a score from 128ths into whole hearings or points.
-pub fn in_wholes(amount: Int, places: Int) -> Text { (F64(amount) / F64(full_strength)).to_fixed(places) }
+pub fn in_wholes(amount: Int, places: Int) -> Text {
+  (F64(amount) / F64(full_strength)).to_fixed(places)
+}

@@ -5,7 +5,7 @@
 .lane {
   display: grid;
   grid-template-columns: var(--gutter) repeat(32, minmax(0, 1fr));
-  height: clamp(1.75rem, 3.4vh, 2.6rem);
+  height: clamp(22px, 6vh - 20px, 44px);
 }
 
 .note-name {
@@ -53,9 +53,6 @@
   align-content: center;
   pointer-events: none;
   transition: scale 0.5s;
-}
-
-.swimmer:has(*) {
   animation: bob 1.4s ease-in-out infinite alternate;
 }
 
