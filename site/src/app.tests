@@ -1,11 +1,10 @@
-import test_tabs { browser_only, open_tab }
+import test_tabs { open_tab }
 import ./helpers { QuietSpeaker, caption, open_with, play_beats }
 
 with test_tabs
 
 test "the real synthesizer plays a note, a flinch, a hum and a snap without an error" {
   set_time_limit(120s)
-  browser_only()
   tab = open_with("1351 37.. .... .... .... .... .... ....")
   play_beats(tab, 6)
   expect caption(tab) == ["Shut tight", "Snapped at B: surprise 126.3"]

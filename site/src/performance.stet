@@ -60,7 +60,13 @@ pub fn Performance.forecast(self, tune: Tune, threshold: Threshold) -> Forecast 
 }
 
 // What will happen the next time that the loop reaches a step.
-pub fn Forecast.at(self, step: Step) -> Hearing { @hearings[next_arrival(step, @start) - @start] }
+pub fn Forecast.at(self, step: Step) -> Hearing {
+  claim every ahead, hearing in @hearings {
+    if (@start + ahead) % step_count == step { result == hearing }
+  }
+
+  @hearings[next_arrival(step, @start) - @start]
+}
 
 // The note to play at `time` for the biggest surprise, and what the clam would make of it.
 pub data Suggestion { time: Time, degree: Degree, note: Note, surprise: Surprise, would_snap: Bool }

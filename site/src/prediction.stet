@@ -15,7 +15,8 @@ pub data Evidence { anywhere: Count, after_one: Count, after_two: Count }
 // Points are kept in 128ths, as strengths are. Every note starts with one whole point, so nothing
 // is ever thought impossible.
 pub fn Evidence.points(self) -> Int {
-  claim result >= full_strength
+  claim result >= 128
+  claim result == 128 + @anywhere.strength + 10 * @after_one.strength + 100 * @after_two.strength
 
   full_strength
     + points_anywhere * @anywhere.strength
@@ -54,7 +55,7 @@ pub fn Prediction.evidence_for(self, note: Note) -> Evidence { @evidence[Int(not
 
 pub fn Prediction.points(self, note: Note) -> Int { @evidence_for(note).points() }
 
-pub fn Prediction.total_points(self) -> Int { @evidence.sum(evidence => evidence.points()) }
+pub fn Prediction.total_points(self) -> Int { Note.all.sum(note => @points(note)) }
 
 // A surprise of 20 means that the clam gave the note one chance in 20.
 pub data Surprise { tenths: Int }
