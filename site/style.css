@@ -61,7 +61,7 @@ body {
   border: 1px solid rgb(255 255 255 / 0.12);
   border-radius: 14px;
   outline: none;
-  background: rgb(6 42 63 / 0.88);
+  background: rgb(6 42 63 / 0.93);
   box-shadow: 0 8px 24px rgb(4 28 46 / 0.25);
 }
 

@@ -44,9 +44,17 @@ h1 {
 
 .settings .slider { width: 13rem }
 
-.song { display: grid }
+.song {
+  display: grid;
+  padding-block: 0.4rem;
+  font-weight: 700;
+  line-height: 1.25;
+}
 
-.song small { color: var(--mist) }
+.song small {
+  color: var(--mist);
+  font-weight: 400;
+}
 
 @media (width < 640px) {
   header {
