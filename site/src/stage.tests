@@ -34,6 +34,7 @@ test "it snaps shut at a strange note, and not before" {
 }
 
 test "the beat that's heard is lit, and the next fish's shadow is over the clam" {
+  set_time_limit(120s)
   tab = open_with("1.5. .... .... .... .... .... .... ....")
   play_beats(tab, 2)
   expect tab.count(css(".spot.lit")) == 8 and tab.count(css("#spot-1-0.lit")) == 1

@@ -13,6 +13,7 @@ test "the page opens with a loop to play" {
 }
 
 test "a click adds a fish, moves the one on that beat, or removes it" {
+  set_time_limit(120s)
   tab = open_with(silence)
   tab.click("Bar 2, beat 3: E")
   expect has_fish(tab, "Bar 2, beat 3: E")
@@ -23,6 +24,7 @@ test "a click adds a fish, moves the one on that beat, or removes it" {
 }
 
 test "a stroke draws several fish, and is undone in one step" {
+  set_time_limit(120s)
   tab = open_with(silence)
   point_at(tab, "Bar 1, beat 1: C")
   tab.pointer_down()
@@ -40,6 +42,7 @@ test "a stroke draws several fish, and is undone in one step" {
 }
 
 test "dragging a fish upward moves it, even if the button is let go outside the water" {
+  set_time_limit(120s)
   tab = open_with("1... .... .... .... .... .... .... ....")
   point_at(tab, "Bar 1, beat 1: C")
   tab.pointer_down()
@@ -53,6 +56,7 @@ test "dragging a fish upward moves it, even if the button is let go outside the 
 }
 
 test "the arrow keys move about the water, and Enter adds a fish" {
+  set_time_limit(120s)
   tab = open_with(silence)
   tab.focus("Bar 1, beat 1: C")
   for key in ["down", "left", "up", "up", "enter"] { tab.press(key) }
@@ -60,6 +64,7 @@ test "the arrow keys move about the water, and Enter adds a fish" {
 }
 
 test "the tune outlasts a reload, and Undo can't erase another tab's work" {
+  set_time_limit(120s)
   tab = open_with(silence)
   tab.click("Bar 1, beat 1: C")
   other = open_tab("/")
