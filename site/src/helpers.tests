@@ -1,5 +1,6 @@
 import json
 import test_tabs { BrowserTab, css, open_blank_tab, wait }
+import ./notes { Note }
 import ./piece { Piece }
 import ./songs
 import ./sounds { Sound }
@@ -46,3 +47,8 @@ pub QuietSpeaker is Speaker {
 
 // Every sound that the page has made so far.
 pub fn played() -> List<Sound> { Speaker.play.calls.flat_map(call => call.args.sounds.list()) }
+
+// The notes among those sounds.
+pub fn plucked() -> List<Note> {
+  played().filter_map(sound => if sound is :pluck(note) { some(note) } else { none })
+}

@@ -1,5 +1,7 @@
 import test_tabs { BrowserTab, css }
-import ./helpers { QuietSpeaker, caption, fish_count, has_fish, open_with, play_beats, riff }
+import ./helpers {
+  QuietSpeaker, caption, fish_count, has_fish, open_with, play_beats, plucked, riff,
+}
 import ./speaker { Speaker }
 
 with test_tabs, Speaker = QuietSpeaker {}
@@ -55,6 +57,22 @@ test "a visitor for a beat that has gone by comes on the very next lap, and then
   expect caption(tab)[1].starts_with("Snapped at C′")
   play_beats(tab, 32)
   expect caption(tab)[1].starts_with("Expected G")
+}
+
+test "each choice of how often it swims brings the fish on just those laps" {
+  set_time_limit(120s)
+  (choice, laps) = each(
+    ("Every lap", "xxxxx"),
+    ("1 lap in 2", "x.x.x"),
+    ("1 lap in 3", "x..x."),
+    ("1 lap in 4", "x...x"),
+  )
+  tab = open_with("1... .... .... .... .... .... .... ....")
+  tab.click("Mark bar 1, beat 1")
+  tab.type("How often it swims", choice)
+  tab.click("Add C′")
+  play_beats(tab, 4 * 32 + 1)
+  expect plucked().map(note => if note == :high_c { "x" } else { "." }).join("") == laps
 }
 
 test "the mark is moved by the arrow keys, and removed by a second click or its button" {

@@ -16,7 +16,11 @@ pub type Time = Int where it >= 0
 
 pub fn step_at(time: Time) -> Step { time % step_count }
 
-pub fn lap_at(time: Time) -> Int { time / step_count }
+pub fn lap_at(time: Time) -> Int {
+  claim time == result * 32 + step_at(time)
+
+  time / step_count
+}
 
 // The first time, from `now` on, that the loop is at this step.
 pub fn next_arrival(step: Step, now: Time) -> Time {
@@ -37,6 +41,15 @@ pub data Visitor { degree: Degree, period: Period, turn: Int } where 0 <= turn <
 
 pub fn Visitor.is_due(self, time: Time) -> Bool { lap_at(time) % @period == @turn }
 
+// Whatever its turn, a visitor stays away for the laps in between, and then does come back.
+pub proof fn visits_are_a_period_apart(visitor: Visitor, visit: Time, later: Time) {
+  require visitor.is_due(visit)
+
+  spec laps_later = lap_at(later) - lap_at(visit)
+  claim if 0 < laps_later < visitor.period { not visitor.is_due(later) }
+  claim if laps_later == visitor.period { visitor.is_due(later) }
+}
+
 // A visitor takes the regular fish's place on the laps that it comes.
 pub data Beat { fish: Degree? = none, visitor: Visitor? = none }
 
@@ -49,12 +62,20 @@ pub Beat is Json
 pub Tune is Json
 
 pub fn Tune.degree_at(self, time: Time) -> Degree? {
+  spec here = @beats[time % 32]
+  claim result
+    == if here.visitor is some(rare) and rare.is_due(time) { some(rare.degree) } else { here.fish }
+
   beat = @beats[step_at(time)]
   if beat.visitor is some(visitor) and visitor.is_due(time) { return visitor.degree }
   beat.fish
 }
 
-pub fn Tune.sound_at(self, time: Time) -> Note? { @scale.note(try @degree_at(time)) }
+pub fn Tune.sound_at(self, time: Time) -> Note? {
+  claim result == @degree_at(time).map(degree => @scale.notes()[degree])
+
+  @scale.note(try @degree_at(time))
+}
 
 pub fn Tune.is_empty(self) -> Bool { @beats.all(beat => beat == Beat {}) }
 
@@ -79,6 +100,14 @@ pub fn Tune.remove_fish(edit self, step: Step, degree: Degree) {
 pub fn Tune.plant(edit self, time: Time, degree: Degree, period: Period?) {
   claim @sound_at(time) == some(@scale.note(degree)) and @scale == old @scale
   claim every step in 0..step_count { step == step_at(time) or @beats[step] == old @beats[step] }
+
+  // On the laps that a visitor skips, the beat has the regular fish that it had before.
+  claim every other: Time {
+    if step_at(other) == step_at(time) {
+      is_skipped = period is some(laps) and (lap_at(other) - lap_at(time)) % laps != 0
+      @degree_at(other) == if is_skipped { old @beats[step_at(time)].fish } else { some(degree) }
+    }
+  }
 
   edit beat = @beats[step_at(time)]
   match period {

@@ -24,6 +24,25 @@ test "a visitor stands in for the regular fish on its own laps" {
   expect tune.beats[5] == Beat { fish: 0 }
 }
 
+test "a visitor comes on one lap in its period, whichever lap it starts on" {
+  (first_lap, period, laps) = each(
+    (0, 2, "x.x.x.x.x"),
+    (1, 2, ".x.x.x.x."),
+    (0, 3, "x..x..x.."),
+    (4, 3, ".x..x..x."),
+    (2, 3, "..x..x..x"),
+    (8, 4, "x...x...x"),
+    (1, 4, ".x...x..."),
+    (2, 4, "..x...x.."),
+    (1_000_003, 4, "...x...x."),
+  )
+  step = each(0, 31)
+  var tune = Tune {}
+  tune.plant(first_lap * 32 + step, 6, period)
+  heard = List.filled_by(9, lap => if tune.sound_at(lap * 32 + step) == Note.b { "x" } else { "." })
+  expect heard.join("") == laps
+}
+
 test "planting a regular fish sends the visitor away" {
   var tune = Tune {}
   tune.plant(5, 6, 2)
