@@ -31,12 +31,18 @@ spec fn played_on(
   one_beat_on(try played_on(start, tune, threshold, beats - 1), tune, threshold)
 }
 
-// How the clam will take each beat of the coming lap, soonest first, if nothing is changed.
-pub type Forecast { pub readonly start: Time, pub readonly hearings: List<Hearing> }
+// How the clam will take each beat of the coming lap, soonest first, if nothing is changed. It
+// keeps the tune and the threshold that it was made for, so a suggestion can't be given others.
+pub type Forecast {
+  pub readonly tune: Tune,
+  pub readonly threshold: Threshold,
+  pub readonly start: Time,
+  pub readonly hearings: List<Hearing>,
+}
   claim @hearings.size == step_count
 
 pub fn Performance.forecast(self, tune: Tune, threshold: Threshold) -> Forecast {
-  claim result.start == @now
+  claim result.start == @now and result.tune == tune and result.threshold == threshold
   claim every ahead in 0..step_count {
     played_on(self, tune, threshold, ahead) is some(then)
       and result.hearings[ahead] == then.next(tune, threshold).0
@@ -56,7 +62,7 @@ pub fn Performance.forecast(self, tune: Tune, threshold: Threshold) -> Forecast 
     rehearsal = later
   }
 
-  Forecast { start: @now, hearings }
+  Forecast { tune, threshold, start: @now, hearings }
 }
 
 // What will happen the next time that the loop reaches a step.
@@ -71,22 +77,24 @@ pub fn Forecast.at(self, step: Step) -> Hearing {
 // The note to play at `time` for the biggest surprise, and what the clam would make of it.
 pub data Suggestion { time: Time, degree: Degree, note: Note, surprise: Surprise, would_snap: Bool }
 
-pub fn Forecast.suggest(self, step: Step, scale: notes.Scale, threshold: Threshold) -> Suggestion {
+pub fn Forecast.suggest(self, step: Step) -> Suggestion {
   spec expected = @at(step).prediction
+  spec in_scale = @tune.scale.notes()
   claim result.time == next_arrival(step, @start)
-  claim result.note == scale.note(result.degree) and scale.notes().has(result.note)
-  claim every note in scale.notes() { expected.points(result.note) <= expected.points(note) }
-  claim result.would_snap == (expected.points(result.note) * threshold < expected.total_points())
+  claim result.note == in_scale[result.degree] and in_scale.has(result.note)
+  claim every note in in_scale { expected.points(result.note) <= expected.points(note) }
+  claim result.surprise == expected.surprise(result.note)
+  claim result.would_snap == (expected.points(result.note) * @threshold < expected.total_points())
 
   prediction = @at(step).prediction
-  degree = prediction.least_expected(scale)
-  note = scale.note(degree)
+  degree = prediction.least_expected(@tune.scale)
+  note = @tune.scale.note(degree)
   surprise = prediction.surprise(note)
   Suggestion {
     time: next_arrival(step, @start),
     degree,
     note,
     surprise,
-    would_snap: surprise.passes(threshold),
+    would_snap: surprise.passes(@threshold),
   }
 }

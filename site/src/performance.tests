@@ -32,7 +32,7 @@ test "a suggestion that's taken does just what it promised" (
 ) {
   var tune = tune_of(phrase, scale)
   start = played_until(now + 16, tune)
-  suggestion = start.forecast(tune, 16).suggest(mark, scale, 16)
+  suggestion = start.forecast(tune, 16).suggest(mark)
 
   tune.plant(suggestion.time, suggestion.degree, period)
   (hearing, _) = played_until(suggestion.time, tune, start: start).next(tune, 16)

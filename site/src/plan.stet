@@ -6,9 +6,7 @@ import ./tune { Period, Step }
 
 pub var marked: Step? = none
 
-pub live suggestion: Suggestion? = @marked.map(step => {
-  player.forecast.suggest(step, editor.tune.scale, editor.current.threshold)
-})
+pub live suggestion: Suggestion? = @marked.map(step => player.forecast.suggest(step))
 
 pub fn mark(step: Step?) { @marked = step }
 

@@ -2,6 +2,7 @@ import test_tabs { BrowserTab, css }
 import ./helpers {
   QuietSpeaker, caption, fish_count, has_fish, open_with, play_beats, plucked, riff,
 }
+import ./notes { Note }
 import ./speaker { Speaker }
 
 with test_tabs, Speaker = QuietSpeaker {}
@@ -30,6 +31,28 @@ test "a marked beat gets the least expected note, which snaps the clam as promis
   expect offer(tab)[0] == "It least expects B."
   tab.click("Undo")
   expect has_fish(tab, "Bar 2, beat 2: G") and tab.is_disabled("Undo")
+}
+
+// Each lead-in leaves out just one note of its scale. But for the first, the major scale lacks it.
+test "the suggestion is in the scale that's chosen, and is the note that's then played" {
+  (scale, bars, note, degree) = each(
+    ("Major", "1234 578.", Note.a, 5),
+    ("Lydian", "1235 678.", Note.f_sharp, 3),
+    ("Dorian", "1245 678.", Note.e_flat, 2),
+    ("Minor", "1234 578.", Note.a_flat, 5),
+    ("Hijaz", "1345 678.", Note.d_flat, 1),
+  )
+  tab = open_with("{bars} .... .... .... .... .... ....")
+  tab.click("Mark bar 2, beat 4")
+  tab.type("Scale", scale)
+
+  // The other seven have strengths from 122 to 128, so there are 13 + 875/128 points in all.
+  expect offer(tab)[..2] == ["It least expects {note.label}.", "Surprise 19.9, so it would snap."]
+  expect tab.count(css("#spot-7-{degree} .ghost-fish")) == 1
+  tab.click("Add {note.label}")
+  play_beats(tab, 8)
+  expect caption(tab) == ["Shut tight", "Snapped at {note.label}: surprise 19.9"]
+  expect plucked().last() == note
 }
 
 test "the page says so when no note would make the clam snap, and the threshold decides that" {
