@@ -8,13 +8,11 @@ import ./speaker { Speaker }
 import ./tune { Tune }
 
 // Opens the page with these bars saved, at a tempo of four beats a second.
-pub fn open_with(notation: Str) -> BrowserTab {
-  tab = open_blank_tab()
-  tab.store(:local, "clam.piece", json.encode(Piece {
-    tune: Tune { beats: songs.bars(notation) },
-    tempo: 240,
-  }))
+pub fn open_with(notation: Str) -> BrowserTab { open_tune(Tune { beats: songs.bars(notation) }) }
 
+pub fn open_tune(tune: Tune) -> BrowserTab {
+  tab = open_blank_tab()
+  tab.store(:local, "clam.piece", json.encode(Piece { tune, tempo: 240 }))
   tab.visit("/")
   tab
 }

@@ -1,5 +1,6 @@
 // The panel that offers a note for the marked moment.
 import icons { Icon }
+import ./audition { audition }
 import ./clam { highest_threshold, lowest_threshold }
 import ./editor
 import ./fish { Fish }
@@ -78,7 +79,7 @@ view Offer(suggestion: Suggestion) {
     >
       for choice in Habit.all { <option value={choice.name}>{choice.label}</option> }
     </select>
-    <button on.click={preview.play(suggestion)}><Icon name={icons.headphones}/>"Preview"</button>
+    <button on.click={preview.play(audition(player.forecast, @step))}><Icon name={icons.headphones}/>"Preview"</button>
     <button class="accept" on.click={plan.accept(@habit.period)}>
       "Add {suggestion.note.label}"
     </button>

@@ -1,19 +1,15 @@
 // Plays a suggestion to the player alone. The loop is paused, and the clam hears none of it.
-import ./clam
+import ./audition { Cue }
 import ./editor
-import ./performance { Suggestion }
 import ./plan
 import ./player
-import ./sounds { Sound }
 import ./speaker
-import ./tune { Step, Time, step_at }
-
-const lead_in_beats = 4
+import ./tune { Step, step_at }
 
 // The beat that's being previewed, if any is.
 pub var playhead: Step? = none
 
-pub action play(suggestion: Suggestion) {
+pub action play(cues: List<Cue>) {
   restart if running
 
   // These are the only two functions that change the clam.
@@ -21,30 +17,15 @@ pub action play(suggestion: Suggestion) {
   claim never uses player.start_over
 
   player.pause()
-  for time in max(suggestion.time - lead_in_beats, 0)..suggestion.time {
-    await sound_beat(
-      time,
-      if editor.tune.sound_at(time) is some(note) { [:pluck(note)] } else { [] },
-    )
+  for cue in cues {
+    @playhead = step_at(cue.time)
+    speaker.play(cue.sounds)
+    await sleep(editor.current.beat_length())
   }
-
-  var ending: List<Sound> = [:pluck(suggestion.note)]
-  if suggestion.would_snap { ending.push(:thump(force_of(suggestion))) }
-  await sound_beat(suggestion.time, ending)
 
   // The note is left to ring for a moment.
   await sleep(500ms)
   @playhead = none
-}
-
-fn sound_beat(time: Time, heard: List<Sound>) {
-  @playhead = step_at(time)
-  speaker.play(heard)
-  await sleep(editor.current.beat_length())
-}
-
-fn force_of(suggestion: Suggestion) -> Int {
-  clam.openness_at(player.forecast.at(step_at(suggestion.time)).ease_before)
 }
 
 // A preview is out of date once the loop has moved on, or the mark or the piece has changed.

@@ -1,6 +1,8 @@
 import test_tabs { css, role, wait }
-import ./helpers { QuietSpeaker, caption, open_with, play_beats, played, riff }
+import ./helpers { QuietSpeaker, caption, open_tune, open_with, play_beats, played, plucked, riff }
+import ./songs
 import ./speaker { Speaker }
+import ./tune { Tune }
 
 with test_tabs, Speaker = QuietSpeaker {}
 
@@ -11,8 +13,45 @@ test "a preview plays the lead-in, the suggestion and its thump" {
   expect tab.count(css(".earmuffs")) == 1 and caption(tab)[1] == "It can't hear the preview."
   wait(2s)
   expect played()[..5] == [:pluck(:e), :pluck(:g), :pluck(:c), :pluck(:e), :pluck(:high_c)]
-  expect played().size == 6 and played()[5] is :thump(_)
+
+  // Four flinches take the shell from 30% to 5%, and the E that it doesn't mind opens it by 3.
+  expect played()[5..] == [:thump(8)]
   expect tab.count(css(".earmuffs, .lit")) == 0
+}
+
+test "a lead-in has the lantern fish of its own lap" {
+  // The last two lead-ins begin in one lap and end in the next.
+  (beats, mark, heard) = each(
+    (0, "bar 1, beat 3", "C E C′"),
+    (0, "bar 2, beat 1", "C E G C′"),
+    (5, "bar 2, beat 1", "C A G C′"),
+    (5, "bar 1, beat 3", "B F C A D"),
+    (37, "bar 1, beat 3", "D F C E C′"),
+  )
+
+  // An A takes the E's place on the second lap, and a B takes the D's on the first.
+  var tune = Tune { beats: songs.bars("135. .... .... .... .... .... .... ..24") }
+  tune.plant(32 + 1, 5, 2)
+  tune.plant(30, 6, 3)
+  tab = open_tune(tune)
+  if beats > 0 { play_beats(tab, beats) }
+  tab.click("Mark {mark}")
+
+  before = plucked().size
+  tab.click("Preview")
+  wait(2s)
+  expect plucked()[before..].map(note => note.label).join(" ") == heard
+}
+
+test "a preview lights each beat as it sounds, at the loop's tempo" {
+  tab = open_with(riff)
+  tab.click("Mark bar 3, beat 1")
+  tab.click("Preview")
+  wait(125ms)
+  for done in 0..5 {
+    expect tab.count(css("#spot-{4 + done}-0.lit")) == 1 and plucked().size == done + 1
+    wait(250ms)
+  }
 }
 
 test "a preview has no thump if the clam wouldn't snap" {
