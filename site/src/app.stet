@@ -4,8 +4,11 @@ import widgets/tooltips
 import ./commands
 import ./counts { Counts }
 import ./gauge { Legend }
+import ./memory
 import ./pearls { Pearls }
+import ./performance
 import ./planner { Planner }
+import ./player
 import ./score { Score }
 import ./seabed { Seabed }
 import ./speaker { Speaker, WebAudio }
@@ -13,6 +16,12 @@ import ./stage { Stage }
 import ./toolbar { Toolbar }
 
 with Speaker = WebAudio {}
+
+// Anywhere on the page, a note is learned only by playing a beat of the loop, or by the copy that a
+// forecast throws away. Only the loop's clock and "Play one beat" play one.
+claim never uses memory.Memory.after except [player.play_beat, performance.Performance.forecast]
+claim never uses player.play_beat except [player.keep_time, player.step_once]
+claim never uses player.step_once except [toolbar.Transport, commands.press]
 
 view Page() {
   <main class="reef dark" on.keydown={commands.press(event)}>

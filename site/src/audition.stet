@@ -24,18 +24,22 @@ pub fn audition(forecast: Forecast, marked: Step) -> List<Cue> {
     }
   }
 
-  claim result[last].sounds == if offer.would_snap {
-    [Sound.pluck(offer.note), Sound.thump(openness_at(forecast.at(marked).ease_before))]
-  } else {
-    [Sound.pluck(offer.note)]
-  }
+  claim result[last].sounds
+    == if offer.would_snap {
+      [Sound.pluck(offer.note), Sound.thump(openness_at(forecast.at(marked).ease_before))]
+    } else {
+      [Sound.pluck(offer.note)]
+    }
 
   suggestion = forecast.suggest(marked)
   length = min(suggestion.time, lead_in_beats)
   var cues = List.filled_by(length, i => lead_in_at(forecast.tune, suggestion.time - length + i))
 
   var ending: List<Sound> = [:pluck(suggestion.note)]
-  if suggestion.would_snap { ending.push(:thump(openness_at(forecast.at(marked).ease_before))) }
+  if suggestion.would_snap {
+    ending.push(:thump(openness_at(forecast.at(marked).ease_before)))
+  }
+
   cues.push(Cue { time: suggestion.time, sounds: ending })
   cues
 }

@@ -79,7 +79,9 @@ view Offer(suggestion: Suggestion) {
     >
       for choice in Habit.all { <option value={choice.name}>{choice.label}</option> }
     </select>
-    <button on.click={preview.play(audition(player.forecast, @step))}><Icon name={icons.headphones}/>"Preview"</button>
+    <button on.click={preview.play(audition(player.forecast, @step))}>
+      <Icon name={icons.headphones}/>"Preview"
+    </button>
     <button class="accept" on.click={plan.accept(@habit.period)}>
       "Add {suggestion.note.label}"
     </button>

@@ -12,6 +12,8 @@ import ./tune { Step, Time, lap_at, step_at }
 
 const warm_up = 80ms
 
+// preview.stet's claims keep it away from this var by ruling out `Clam()`, so its first value has
+// to make the clam.
 var performance = Performance {}
 var judge = Judge()
 

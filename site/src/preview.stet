@@ -1,6 +1,8 @@
 // Plays a suggestion to the player alone. The loop is paused, and the clam hears none of it.
 import ./audition { Cue }
+import ./clam
 import ./editor
+import ./memory
 import ./plan
 import ./player
 import ./speaker
@@ -12,9 +14,15 @@ pub var playhead: Step? = none
 pub action play(cues: List<Cue>) {
   restart if running
 
-  // These are the only two functions that change the clam.
+  // Nothing that a preview calls can learn a note, or so much as touch the var that has the real
+  // clam. The compiler counts a use of a var as a call of whatever makes its first value.
+  claim never uses memory.Memory.after
+  claim never uses clam.Clam.new
+
+  // Nor can it play a beat or start over, or set the loop going to play one.
   claim never uses player.play_beat
   claim never uses player.start_over
+  claim never uses player.toggle
 
   player.pause()
   for cue in cues {

@@ -63,12 +63,20 @@ test "a preview has no thump if the clam wouldn't snap" {
 }
 
 test "a clam that has sat through previews ends up just like one that hasn't" {
+  set_time_limit(120s)
+  (beats, mark, verdict) = each(
+    (20, "Mark bar 7, beat 1", "so it would snap."),
+    (2, "Mark bar 1, beat 3", "too little for a snap."),
+  )
   (tab, control) = (open_with(riff), open_with(riff))
   for each_tab in [tab, control] {
-    play_beats(each_tab, 20)
-    each_tab.click("Mark bar 7, beat 1")
+    play_beats(each_tab, beats)
+    each_tab.click(mark)
   }
 
+  expect tab.has_text(css(".verdict"), verdict)
+
+  // The first preview is cut short by the second.
   for pause in [100ms, 2s, 2s] {
     tab.click("Preview")
     wait(pause)
