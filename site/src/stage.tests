@@ -1,4 +1,4 @@
-import test_tabs { css, role, wait }
+import test_tabs { BrowserTab, css, role, wait }
 import ./helpers { QuietSpeaker, caption, open_with, play_beats, riff }
 import ./speaker { Speaker }
 
@@ -25,12 +25,30 @@ test "the clam learns a riff, opens, and is bored to sleep" {
 test "it snaps shut at a strange note, and not before" {
   tab = open_with("1353 1353 1353 1353 137. .... .... ....")
   play_beats(tab, 18)
-  expect tab.count(css(".reaction-snap")) == 0
+  expect tab.count(css(".reaction-snap, .splash")) == 0
   tab.click("Play one beat")
   expect tab.count(css(".reaction-snap")) == 1 and tab.is_visible(role(:img, "The clam is 0% open"))
-  expect caption(tab)[0] == "Shut tight"
+  expect caption(tab)[0] == "Shut tight" and tab.count(css(".clam.mood-shut")) == 1
   tab.click("Play one beat")
   expect caption(tab) == ["Wary", "A rest."] and tab.count(css(".splash")) == 1
+}
+
+// How far the top lip is drawn above the bottom one, in percent of the shell's width.
+fn gape(tab: BrowserTab) -> Int {
+  top = tab.bounding_box(css(".clam > .top > .rim"))
+  bottom = tab.bounding_box(css(".clam > .rim"))
+  (100.0 * (bottom.y - top.y) / bottom.width).round().to_int() else panic("the shell has no width")
+}
+
+// The shell is 392 wide, and its top rises by 132 × openness^0.55.
+test "the shell is drawn as far open as its label says, and shut after a snap" {
+  set_time_limit(120s)
+  tab = open_with("1353 1353 1353 1353 137. .... .... ....")
+  for (beats, openness, expected) in [(1, 20, 14), (17, 78, 29), (1, 0, 0), (1, 2, 4)] {
+    play_beats(tab, beats)
+    expect tab.is_visible(role(:img, "The clam is {openness}% open"))
+    expect gape(tab) == expected
+  }
 }
 
 test "the beat that's heard is lit, and the next fish's shadow is over the clam" {
