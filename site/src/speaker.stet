@@ -28,10 +28,15 @@ pub WebAudio is Speaker {
   fn play(self, sounds: [Sound], lateness: Duration) {
     (context, synth) = connect() else return
     if context.state != :running { wake(context) }
-    at = context.current_time + max(latency - seconds(lateness), 0.0)
+    at = context.current_time + delay_for(lateness)
     for sound in sounds { perform(synth, sound, at) }
   }
 }
+
+fn delay_for(lateness: Duration) -> F64 { max(latency - seconds(lateness), 0.0) }
+
+expect [0ms, 25ms, 60ms, 1s].map(late => delay_for(late).to_fixed(3))
+  == ["0.060", "0.035", "0.000", "0.000"]
 
 fn connect() -> (AudioContext, Synth)? {
   if @output is none and window.supports("AudioContext") {
