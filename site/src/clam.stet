@@ -34,7 +34,11 @@ pub table mood_at(ease: Ease) -> Mood {
 }
 
 // How far open the shell is, in percent.
-pub fn openness_at(ease: Ease) -> Int { min(ease, wide_open) }
+pub fn openness_at(ease: Ease) -> Int {
+  claim 0 <= result <= 100 and (result == 0) == (mood_at(ease) == :shut)
+
+  min(ease, wide_open)
+}
 
 // From mildest to strongest: a silent beat, a note that it saw coming, one that it can live with,
 // one that's over half way to its threshold, and one that's past it.
@@ -68,7 +72,11 @@ pub fn Hearing.surprise(self) -> Surprise? { @prediction.surprise(try @sound) }
 pub type Clam { pub readonly memory: Memory, pub readonly ease: Ease }
 
 // A new clam has heard nothing, and is peeping out.
-pub fn Clam.new() -> Clam { Clam { memory: Memory(), ease: 30 } }
+pub fn Clam.new() -> Clam {
+  claim result.memory.traces.is_empty() and result.openness() > 0
+
+  Clam { memory: Memory(), ease: 30 }
+}
 
 pub fn Clam.mood(self) -> Mood { mood_at(@ease) }
 
@@ -82,13 +90,24 @@ pub fn Clam.hear(self, sound: Note?, threshold: Threshold) -> (Hearing, Clam) {
 
   // The prediction is made before the note is learned.
   claim hearing.prediction == predict(@memory) and hearing.sound == sound
-  claim later.memory == @memory.after(sound)
+  claim later.memory == @memory.after(sound) and hearing.ease_before == @ease
 
   // It snaps exactly when it gave the note less than one chance in `threshold`.
   claim (hearing.reaction == :snap) == match sound {
     some(note) => hearing.prediction.points(note) * threshold < hearing.prediction.total_points()
     none => false
   }
+
+  // Short of that, it flinches exactly when it's past half way. A rest does neither.
+  claim (hearing.reaction is :flinch | :snap) == match sound {
+    some(note) =>
+      hearing.prediction.points(note) * threshold < 2 * hearing.prediction.total_points()
+    none => false
+  }
+
+  // The surprise that's shown is over the threshold exactly when it snaps.
+  claim (hearing.reaction == :snap)
+    == (hearing.surprise() is some(shown) and shown.tenths > 10 * threshold)
 
   // The shell never shuts without a snap, or stays open after one, and comfort never closes it.
   claim (later.openness() == 0) == (hearing.reaction == :snap)

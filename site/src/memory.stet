@@ -16,6 +16,10 @@ pub Count is fields.Fields
 
 // The oldest trace comes first. Only `after` makes a memory that has anything in it.
 pub type Memory { pub readonly traces: List<Trace> }
+  // An older note is always fainter than a newer one.
+  claim every later in 0..@traces.size {
+    every earlier in 0..later { @traces[earlier].strength < @traces[later].strength }
+  }
 
 pub fn Memory.new() -> Memory {
   claim result.traces.is_empty()
@@ -55,6 +59,8 @@ pub fn Memory.after(self, sound: Note?) -> Memory {
 // The note that was heard this many notes ago, where 1 is the latest.
 pub fn Memory.recent(self, notes_ago: Int) -> Note? {
   require 1 <= notes_ago <= 2
+  claim result
+    == if notes_ago <= @traces.size { some(@traces[@traces.size - notes_ago].note) } else { none }
 
   @traces.get(@traces.size - notes_ago)?.note
 }

@@ -59,4 +59,15 @@ claim every scale: Scale {
 
 expect Note.a.hertz().to_fixed(1) == "440.0"
 expect Note.high_c.hertz().to_fixed(1) == "523.3"
-expect Scale.minor.notes().map(note => Int(note)) == [0, 2, 3, 5, 7, 8, 10, 12]
+expect Note.all.map(note => note.label).join(" ") == "C D♭ D E♭ E F F♯ G A♭ A B♭ B C′"
+
+test "each scale has its own notes, in semitones above C" {
+  (scale, semitones) = each(
+    (Scale.major, [0, 2, 4, 5, 7, 9, 11, 12]),
+    (Scale.lydian, [0, 2, 4, 6, 7, 9, 11, 12]),
+    (Scale.dorian, [0, 2, 3, 5, 7, 9, 10, 12]),
+    (Scale.minor, [0, 2, 3, 5, 7, 8, 10, 12]),
+    (Scale.hijaz, [0, 1, 4, 5, 7, 8, 10, 12]),
+  )
+  expect scale.notes().map(note => Int(note)) == semitones
+}

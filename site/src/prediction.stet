@@ -42,6 +42,14 @@ pub fn predict(memory: Memory) -> Prediction {
     }
   }
 
+  claim every note: Note {
+    result.points(note)
+      == 128
+        + memory.count(0, note).strength
+        + 10 * memory.count(1, note).strength
+        + 100 * memory.count(2, note).strength
+  }
+
   evidence = Note.all.map(note => Evidence {
     anywhere: memory.count(0, note),
     after_one: memory.count(1, note),
@@ -55,7 +63,14 @@ pub fn Prediction.evidence_for(self, note: Note) -> Evidence { @evidence[Int(not
 
 pub fn Prediction.points(self, note: Note) -> Int { @evidence_for(note).points() }
 
-pub fn Prediction.total_points(self) -> Int { Note.all.sum(note => @points(note)) }
+pub fn Prediction.total_points(self) -> Int {
+  claim result == @evidence.sum(evidence => evidence.points())
+
+  // No note is ever thought certain.
+  claim every note: Note { @points(note) < result }
+
+  Note.all.sum(note => @points(note))
+}
 
 // A surprise of 20 means that the clam gave the note one chance in 20.
 pub data Surprise { tenths: Int }
@@ -78,6 +93,15 @@ pub fn Prediction.least_expected(self, scale: Scale) -> notes.Degree {
     @points(scale.note(result)) <= @points(scale.note(degree))
   }
 
+  spec from = Int(@last else Note.c)
+  spec leap = (Int(scale.note(result)) - from).abs()
+  claim every degree in 0..notes.degree_count {
+    rival_leap = (Int(scale.note(degree)) - from).abs()
+    if @points(scale.note(degree)) == @points(scale.note(result)) {
+      rival_leap < leap or (rival_leap == leap and degree <= result)
+    }
+  }
+
   var best: notes.Degree = 0
   for degree in 1..notes.degree_count {
     (note, rival) = (scale.note(degree), scale.note(best))
@@ -93,6 +117,11 @@ fn Prediction.leap_to(self, note: Note) -> Int { note.semitones_from(@last else 
 
 // The note that the clam would bet on, unless none is ahead of all the others.
 pub fn Prediction.favorite(self) -> Note? {
+  claim every note: Note {
+    (result == some(note))
+      == (every other: Note { other == note or @points(other) < @points(note) })
+  }
+
   Note.all.first_where(
     note => Note.all.all(other => other == note or @points(other) < @points(note))
   )
