@@ -2,7 +2,7 @@
 import ./clam { Clam, Hearing, Threshold }
 import ./notes { Degree, Note }
 import ./prediction { Surprise }
-import ./tune { Step, Time, Tune, next_arrival, step_count }
+import ./tune { Period, Step, Time, Tune, next_arrival, step_count }
 
 // `now` is the beat that will be played next.
 pub data Performance { clam: Clam = Clam(), now: Time = 0 }
@@ -97,4 +97,79 @@ pub fn Forecast.suggest(self, step: Step) -> Suggestion {
     surprise,
     would_snap: surprise.passes(@threshold),
   }
+}
+
+spec fn sound_alike(tune: Tune, other: Tune, from: Int, until: Int) -> Bool {
+  every time: Time {
+    if from <= time < until { tune.sound_at(time) == other.sound_at(time) }
+  }
+}
+
+proof fn same_notes_leave_the_same_clam(
+  start: Performance,
+  tune: Tune,
+  other: Tune,
+  threshold: Threshold,
+  beats: Int,
+) {
+  require beats >= 0
+  require sound_alike(tune, other, start.now, start.now + beats)
+  claim identical(
+    played_on(start, tune, threshold, beats),
+    played_on(start, other, threshold, beats),
+  )
+  claim if played_on(start, tune, threshold, beats) is some(then) { then.now == start.now + beats }
+
+  if beats > 0 {
+    same_notes_leave_the_same_clam(start, tune, other, threshold, beats - 1)
+  }
+}
+
+// The clam can't peek. If two tunes are the same up to a beat, then so is its prediction for that
+// beat, whatever either has there or later.
+pub proof fn predictions_ignore_what_is_to_come(
+  start: Performance,
+  tune: Tune,
+  other: Tune,
+  threshold: Threshold,
+  beats: Size,
+) {
+  require sound_alike(tune, other, start.now, start.now + beats)
+  claim if played_on(start, tune, threshold, beats) is some(then) {
+    played_on(start, other, threshold, beats) is some(otherwise)
+      and then.next(tune, threshold).0.prediction == otherwise.next(other, threshold).0.prediction
+  }
+
+  same_notes_leave_the_same_clam(start, tune, other, threshold, beats)
+}
+
+spec fn planted(tune: Tune, suggestion: Suggestion, period: Period?) -> Tune {
+  var changed = tune
+  changed.plant(suggestion.time, suggestion.degree, period)
+  changed
+}
+
+// A suggestion that's added, as a regular fish or a visitor, does just what was said of it.
+pub proof fn suggestions_keep_their_promise(
+  start: Performance,
+  tune: Tune,
+  threshold: Threshold,
+  step: Step,
+  period: Period?,
+) {
+  spec offer = start.forecast(tune, threshold).suggest(step)
+  spec changed = planted(tune, offer, period)
+  spec beats = offer.time - start.now
+  claim played_on(start, tune, threshold, beats) is some(then)
+    and then.next(tune, threshold).0 == start.forecast(tune, threshold).at(step)
+    and played_on(start, changed, threshold, beats) is some(otherwise)
+    and keeps_promise(otherwise.next(changed, threshold).0, offer)
+
+  same_notes_leave_the_same_clam(start, tune, changed, threshold, beats)
+}
+
+spec fn keeps_promise(hearing: Hearing, offer: Suggestion) -> Bool {
+  hearing.sound == offer.note
+    and hearing.surprise() == offer.surprise
+    and (hearing.reaction == :snap) == offer.would_snap
 }
