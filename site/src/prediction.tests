@@ -41,7 +41,7 @@ test "a tie goes to the longest leap, and then to the highest note" {
 }
 
 // A second way to score a note, from the whole record of beats, which is never faded or trimmed.
-fn plain_points(beats: [Note?], note: Note) -> Int {
+pub fn plain_points(beats: [Note?], note: Note) -> Int {
   var heard = List<(Note, Int)>()
   for at, beat in beats {
     age = beats.size - 1 - at
