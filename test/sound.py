@@ -11,6 +11,7 @@ import json
 import math
 import os
 import queue
+import re
 import shutil
 import subprocess
 import sys
@@ -36,7 +37,8 @@ class Studio(http.server.SimpleHTTPRequestHandler):
         elif self.path == "/microphone.js":
             self.reply("text/javascript", MICROPHONE.read_text())
         elif self.path.startswith("/?"):
-            page = (SITE / "index.html").read_text()
+            # The page's content policy needn't allow the microphone's requests, so it's left out.
+            page = re.sub(r'<meta http-equiv="Content-Security-Policy"[^>]*>', "", (SITE / "index.html").read_text())
             self.reply("text/html", page.replace("<title>", '<script src="/microphone.js"></script><title>', 1))
         else:
             super().do_GET()
@@ -77,6 +79,8 @@ def record(presses, fish="", scale="major", threshold=16):
         browser = subprocess.Popen(command, stdout=subprocess.DEVNULL, stderr=subprocess.DEVNULL)
         try:
             path, body = server.replies.get(timeout=90)
+        except queue.Empty:
+            sys.exit("The page never sent its recording.")
         finally:
             browser.terminate()
             browser.wait()
