@@ -1,5 +1,5 @@
 import test_tabs { css }
-import ./helpers { QuietSpeaker, open_with, play_beats, riff, silence }
+import ./helpers { QuietSpeaker, caption, open_with, play_beats, riff, silence }
 import ./speaker { Speaker }
 
 with test_tabs, Speaker = QuietSpeaker {}
@@ -22,4 +22,20 @@ test "silence puts the clam to sleep too, but isn't a lullaby" {
   tab = open_with(silence)
   play_beats(tab, 110)
   expect tab.is_visible("Asleep") and tab.is_visible("0 of 5")
+}
+
+test "a snap of the last clam doesn't make an old trick for a new one" {
+  set_time_limit(120s)
+  tab = open_with("1... .... .... .... .... .... .... ....")
+  tab.type("Threshold", "4")
+  tab.click("Play one beat")
+  expect caption(tab)[1] == "Snapped at C: surprise 13.0"
+  tab.click("Start over with a new clam")
+
+  // The new clam first hears that note two laps later.
+  tab.click("Bar 1, beat 1: C")
+  play_beats(tab, 64)
+  tab.click("Bar 1, beat 1: C")
+  tab.click("Play one beat")
+  expect caption(tab)[1] == "Snapped at C: surprise 13.0" and tab.is_visible("0 of 5")
 }

@@ -49,7 +49,9 @@ test "the suggestion is in the scale that's chosen, and is the note that's then 
   // The other seven have strengths from 122 to 128, so there are 13 + 875/128 points in all.
   expect offer(tab)[..2] == ["It least expects {note.label}.", "Surprise 19.9, so it would snap."]
   expect tab.count(css("#spot-7-{degree} .ghost-fish")) == 1
+  portrait = tab.attribute(css(".portrait path[fill]"), "fill")
   tab.click("Add {note.label}")
+  expect tab.attribute(css("#spot-7-{degree} .fish path[fill]"), "fill") == portrait
   play_beats(tab, 8)
   expect caption(tab) == ["Shut tight", "Snapped at {note.label}: surprise 19.9"]
   expect plucked().last() == note
@@ -120,4 +122,6 @@ test "the gauge draws each beat's next surprise and its last, against the thresh
   play_beats(tab, 6)
   expect tab.attribute(css("#moment-5 .last.is-snap"), "style") == "bottom: 87.3%;"
   expect tab.count(css("#moment-5 .next.is-snap")) == 0
+  tab.type("Threshold", "64")
+  expect tab.attribute(css(".gauge .threshold"), "style") == "bottom: 75%;"
 }

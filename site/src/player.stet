@@ -25,6 +25,9 @@ pub var past = Map<Step, Hearing>()
 // When the clam last snapped.
 pub var last_snap: Time? = none
 
+// The splash is drawn afresh whenever this changes, so every snap has to set it.
+tested claim (@latest?.reaction == :snap) == (@last_snap == @now - 1)
+
 pub live now = @performance.now
 pub live listener: Clam = @performance.clam
 pub live forecast = @performance.forecast(editor.tune, editor.current.threshold)

@@ -53,11 +53,17 @@ fn check_beat(tab: BrowserTab, heard: [Note?], threshold: Int) -> Note? {
 
   surprise = plain_surprise(heard, note)
   snaps = surprise > 10 * threshold
-  ending = if snaps { ", a snap" } else if surprise > 5 * threshold { ", a flinch" } else { "" }
-  expect caption(tab)[1].ends_with(" {note.label}: surprise {shown(surprise)}")
+  (verb, ending) = if snaps {
+    ("Snapped at", ", a snap")
+  } else if surprise > 5 * threshold {
+    ("Flinched at", ", a flinch")
+  } else {
+    (if surprise > 20 { "Didn't mind" } else { "Expected" }, "")
+  }
+
+  expect caption(tab)[1] == "{verb} {note.label}: surprise {shown(surprise)}"
   expect outlook == "Next time: {note.label}, surprise {shown(surprise)}{ending}"
-  expect [caption(tab)[1].starts_with("Snapped"), is_shut] == [snaps, snaps]
-  expect thumps == Int(snaps)
+  expect is_shut == snaps and thumps == Int(snaps)
   note
 }
 

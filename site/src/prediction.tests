@@ -20,6 +20,8 @@ test "a note scores most for having followed the same two notes" {
   expect prediction.surprise(:a).text() == "126.3"
 }
 
+expect [9, 160, 123456].map(tenths => Surprise { tenths }.text()) == ["0.9", "16.0", "12,345.6"]
+
 test "a note that followed only the last note scores less" {
   prediction = predict(remembering([Note.c, Note.e, Note.g, Note.d, Note.e]))
   expect prediction.points(:g) == 128 + 126 + 1260

@@ -46,11 +46,12 @@ test "a lead-in has the lantern fish of its own lap" {
 test "a preview lights each beat as it sounds, at the loop's tempo" {
   tab = open_with(riff)
   tab.click("Mark bar 3, beat 1")
+  tab.type("Tempo", "120")
   tab.click("Preview")
-  wait(125ms)
+  wait(250ms)
   for done in 0..5 {
     expect tab.count(css("#spot-{4 + done}-0.lit")) == 1 and plucked().size == done + 1
-    wait(250ms)
+    wait(500ms)
   }
 }
 

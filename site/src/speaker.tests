@@ -1,5 +1,6 @@
-import test_tabs { role }
-import ./helpers { QuietSpeaker, caption, open_with, play_beats, played, silence }
+import test_tabs { css, role, wait }
+import ./helpers { QuietSpeaker, caption, open_with, play_beats, played, plucked, silence }
+import ./notes { Note }
 
 with test_tabs, Speaker = QuietSpeaker {}
 
@@ -23,10 +24,22 @@ test "a new fish sounds its note, which the clam doesn't hear" {
   expect caption(tab)[1] == "It hasn't heard a thing yet."
 }
 
+test "the water is labeled and sounds in the chosen scale, but a click doesn't sound over the loop" {
+  tab = open_with(silence)
+  tab.type("Scale", "Hijaz")
+  expect tab.texts(css(".note-name")) == ["C′", "B♭", "A♭", "G", "F", "E", "D♭", "C"]
+  tab.click("Bar 8, beat 1: D♭")
+  tab.click("Play")
+  tab.click("Bar 8, beat 2: G")
+  expect plucked() == [Note.d_flat]
+}
+
 test "Mute silences the page until Unmute" {
   tab = open_with("1353 .... .... .... .... .... .... ....")
   tab.click("Mute")
   play_beats(tab, 3)
+  for control in ["Bar 2, beat 1: G", "Mark bar 2, beat 2", "Preview"] { tab.click(control) }
+  wait(2s)
   expect played().is_empty()
   tab.click("Unmute")
   tab.click("Play one beat")

@@ -1,6 +1,7 @@
 import test_tabs { BrowserTab, css, role, wait }
-import ./helpers { QuietSpeaker, caption, open_with, play_beats, riff }
+import ./helpers { QuietSpeaker, caption, open_tune, open_with, play_beats, riff }
 import ./speaker { Speaker }
+import ./tune { Tune }
 
 with test_tabs, Speaker = QuietSpeaker {}
 
@@ -58,6 +59,16 @@ test "the beat that's heard is lit, and the next fish's shadow is over the clam"
   expect tab.count(css(".spot.lit")) == 8 and tab.count(css("#spot-1-0.lit")) == 1
   expect tab.count(css(".shadow")) == 2
   expect tab.count(css(`.shadow[style*="translate: 0px -34px"]`)) == 1
+}
+
+test "a lantern fish casts a shadow only on its own laps" {
+  set_time_limit(120s)
+  var tune = Tune {}
+  tune.plant(32 + 2, 6, 2)
+  tab = open_tune(tune)
+  expect tab.count(css(".shadow")) == 0 and tab.texts(css(".swimmer small")) == ["1/2"]
+  play_beats(tab, 32)
+  expect tab.count(css(".shadow")) == 1
 }
 
 test "nothing is heard while it's paused, and starting over brings a new clam" {
