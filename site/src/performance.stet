@@ -83,6 +83,7 @@ pub fn Forecast.suggest(self, step: Step) -> Suggestion {
   claim result.time == next_arrival(step, @start)
   claim result.note == in_scale[result.degree] and in_scale.has(result.note)
   claim every note in in_scale { expected.points(result.note) <= expected.points(note) }
+  claim result.degree == expected.least_expected(@tune.scale)
   claim result.surprise == expected.surprise(result.note)
   claim result.would_snap == (expected.points(result.note) * @threshold < expected.total_points())
 
