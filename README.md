@@ -6,7 +6,7 @@ It's written in Stet, whose web pages are experimental. It has been tried only i
 
     stet run --watch                  # serves it at http://127.0.0.1:8080
     stet prove --thorough             # proves the claims
-    stet test --thorough --scripts    # runs the tests, some of them in Chromium
+    stet test --thorough --scripts    # runs the tests, which need Chromium and Python 3
     stet release                      # writes the site to site/dist
 
 ## How to play
@@ -32,30 +32,42 @@ So a surprise of 20 means one chance in 20. It snaps past its threshold, which s
 
 ## The rules, and how they're checked
 
-These are proved for every input, for calls that return.
+### Proved
 
-- **Predictions use only notes already heard.** A beat's prediction is made from the memory as it was before that beat. Each beat fades that memory by one step, and adds the note that sounded and nothing else.
-- **The counts are true.** Each count in a prediction is the number of times, and the faded total, that the memory has that note after those notes. A note's points follow from its counts by the formula above.
-- **The clam snaps exactly when surprise passes its threshold.** Its shell ends a beat shut exactly when it has snapped, and that beat's sounds have a thump exactly then. A rest, or a note that it takes calmly, opens it further unless it's already wide open.
+These hold for every input, for calls that return. A call could fail to return only if a number overflowed, as the count of beats would at 2⁶³.
+
+- **Predictions use only notes already heard.** A new clam remembers nothing, and a beat's prediction is made from the memory as it was before that beat. Each beat fades that memory by one step, and adds the note that sounded and nothing else. Two tunes that are the same up to a beat get the same prediction for it, whatever comes next.
+- **The counts are true.** Each count in a prediction is the number of times, and the faded total, that the memory has that note after those notes. Points and surprise follow from the counts by the formulas above. The table's rows hold those same counts and points, with one row for each note that's in the scale, remembered or played.
+- **The clam snaps exactly when surprise passes its threshold,** and flinches exactly when it's past half of that but no further. Its openness ends a beat at 0 exactly when it has snapped. A rest, or a note that it takes calmly, opens it further unless it's already wide open.
+- **A beat asks for the right sounds:** the note that the clam heard, a gulp exactly at a flinch, and a thump exactly at a snap, as hard as the shell was wide.
 - **The forecast is what will happen.** For each beat of the coming lap, it's what playing on would give, if nothing is changed.
-- **A suggestion is in the scale, and no note of the scale is less expected** the next time that the loop reaches the mark. It says "would snap" exactly when that note's surprise is past the threshold. Adding it makes that note sound then, and changes no other beat.
+- **A suggestion is in the scale of the tune that was forecast, and no note of that scale is less expected** the next time that the loop reaches the mark. Ties go as above. Adding it, as either kind of fish, changes no other beat of the loop. That note then sounds, with the surprise that was promised, and snaps the clam exactly if that was promised too.
+- **A lantern fish comes on the lap that it was added for, and once in every 2, 3 or 4 laps,** as chosen. On all the other laps, its beat has the regular fish or the rest that it had before.
+- **A preview is made of the four beats before the suggestion,** or as many as there have been. Each has the note that the tune has on that beat's own lap. Then comes the suggested note, with a thump exactly if it would snap.
 
-**Previewing never teaches the clam anything.** Forecasts and suggestions work on copies. The real clam is private to player.stet, where two functions change it, and the compiler checks that a preview can reach neither. A test also compares a clam that has sat through previews with one that hasn't.
+### Checked by the compiler
 
-The rest is only tested:
+**Previewing never teaches the clam anything.** Forecasts and suggestions work on copies. The code that plays a preview can't add a note to any memory, play a beat, or read or write the var that holds the real clam, through any function, even one that's added later. Anywhere on the page, a note is added to a memory only by playing a beat or making a forecast, and only the loop's clock, the transport buttons and the keys can play a beat.
 
-- That the page hands those rules the right tune and threshold, and shows their answers. Page tests read back the counts table, the suggestion, the strip and the clam's state, and compare them with figures that were worked out by hand. Points are also compared with a plain model.
-- That a suggestion which is taken gets the surprise that it promised, and that an old trick works again.
-- Flinches, moods, ties, pearls, editing, Undo, saving, links, the keys and the phone layout.
-- Which sounds are played. The synthesizer is run in Chromium, but no test judges how it sounds.
+That check rests on two things: `Memory.after` is the only function that adds to a memory, and the var's first value calls `Clam()`. It doesn't stop other code, such as the Preview button's own handler, from resetting the clam or starting the loop. So tests also compare a clam that has sat through previews, with and without a snap, with one that hasn't.
+
+### Only tested
+
+No proof covers what the page hands to those rules, or what it does with their answers.
+
+- **The wiring.** Page tests read back the counts table, the suggestion in each scale, the strip, the laps of each kind of lantern fish and a preview's notes, and compare them with figures that were worked out by hand. Others mix previews, edits and settings, and compare each beat and suggestion with a plain model that's given only the notes that were played. A `tested claim` says that every snap gets a new splash.
+- **The picture.** The gap between the shell's lips is measured in Chromium, before and after a snap. Colors and animations aren't checked.
+- **The sound.** test/sound.py records the built page in Chromium, a beat at a time. It checks that sound reaches the output, the pitch of all 13 notes, the thump, the gulp and the hum, and that two loud loops don't clip. It can't judge whether that sounds good, or how steady the beat is on a real device.
+- **The figures that the rules start from:** each scale's notes, the 128 beats that a note lasts, and how fast the shell opens.
+- That an old trick works again, and the table's percentages, moods, pearls, editing, Undo, saving, links, Mute, the keys and the phone layout.
 
 ## The code
 
-It's all in site/src, with each file's tests and styles beside it.
+It's all in site/src, with each file's tests and styles beside it. The test of the sound is in test/.
 
 | Part | Files |
 |-|-|
-| The rules, which have no vars or views | notes, memory, prediction, clam, tune, piece, performance, sounds, tally, dares, link, songs |
+| The rules, which have no vars or views | notes, memory, prediction, clam, tune, piece, performance, sounds, audition, tally, dares, link, songs |
 | The state | editor, player, plan, preview, commands |
 | The sound | speaker, synth |
 | The views | app, toolbar, score, ruler, water, fish, gauge, seabed, stage, shell, planner, counts, pearls, sharing, help |
