@@ -34,7 +34,7 @@ So a surprise of 20 means one chance in 20. It snaps past its threshold, which s
 
 ### Proved
 
-These hold for every input, for calls that return. A call could fail to return only if a number overflowed, as the count of beats would at 2⁶³.
+These hold for every input, for calls that return. They say nothing of a call that panics, as one would if the count of beats reached 2⁶³.
 
 - **Predictions use only notes already heard.** A new clam remembers nothing, and a beat's prediction is made from the memory as it was before that beat. Each beat fades that memory by one step, and adds the note that sounded and nothing else. Two tunes that are the same up to a beat get the same prediction for it, whatever comes next.
 - **The counts are true.** Each count in a prediction is the number of times, and the faded total, that the memory has that note after those notes. Points and surprise follow from the counts by the formulas above. The table's rows hold those same counts and points, with one row for each note that's in the scale, remembered or played.
