@@ -32,6 +32,13 @@ test "opening a loop brings a new clam, and Undo brings back the old loop with i
   expect fish_count(tab) == 32
 }
 
+test "the player's own loop is still saved after a ready-made one is picked, unless they agree" {
+  tab = open_with(riff)
+  pick(tab, "Loops", each("Ambush", "Open water"))
+  tab.reload()
+  expect fish_count(tab) == 32
+}
+
 test "a change of scale makes a familiar fish strange, and the counts keep the old note" {
   tab = open_with(riff)
   play_beats(tab, 17)
