@@ -3,6 +3,7 @@ import widgets/toasts
 import widgets/tooltips
 import ./commands
 import ./counts { Counts }
+import ./editor
 import ./gauge { Legend }
 import ./memory
 import ./pearls { Pearls }
@@ -22,6 +23,13 @@ with Speaker = WebAudio {}
 claim never uses memory.Memory.after except [player.play_beat, performance.Performance.forecast]
 claim never uses player.play_beat except [player.keep_time, player.step_once]
 claim never uses player.step_once except [toolbar.Transport, commands.press]
+
+// Only one loop is saved, so the player is asked before another takes the place of their own.
+claim before player.open(piece) {
+  editor.would_lose_work(piece) returned false or dialog.confirm returned true
+}
+
+claim never uses editor.replace_piece except [player.open, editor.change, editor.slide]
 
 view Page() {
   <main class="reef dark" on.keydown={commands.press(event)}>

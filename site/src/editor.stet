@@ -16,6 +16,11 @@ pub live tune: Tune = @current.tune
 pub live can_undo = @history.can_undo()
 pub live can_redo = @history.can_redo()
 
+// Whether opening this piece would replace one that can't be had again from the menu.
+pub fn would_lose_work(piece: Piece) -> Bool {
+  @current != piece and not Song.all.any(song => song.piece() == @current)
+}
+
 // Replaces the piece as one step for Undo, and returns whether that made any difference.
 pub fn replace_piece(piece: Piece) -> ignorable Bool {
   if piece == @current { return false }

@@ -6,14 +6,11 @@ import widgets/toasts
 import ./editor
 import ./link
 import ./player
-import ./songs { Song }
 
 task open_shared_loop {
   code = router.query("loop") else return
   if link.decode(code) is some(piece) {
-    is_own_work =
-      editor.current != piece and not Song.all.any(song => song.piece() == editor.current)
-    if not is_own_work or await may_replace_own_work() { player.open(piece) }
+    if not editor.would_lose_work(piece) or await may_replace_own_work() { player.open(piece) }
   } else {
     toasts.show("That link is damaged, so its loop couldn't be opened.", kind: :error)
   }
