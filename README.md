@@ -17,7 +17,7 @@ It's written in Stet, whose web pages are experimental. It has been tried only i
 - **A trick wears off,** so add it as a lantern fish, which visits on only one lap in 2, 3 or 4. It first comes the next time that the loop reaches its beat.
 - **"What it expects"** has the counts behind the marked beat's prediction, or else the playhead's.
 
-There are five pearls to earn, four loops to start from, and a link to share yours. Your loop and your pearls are saved in the browser. The clam isn't, so each visit, and each loop that you open, begins with a new one at lap 1.
+There are five pearls to earn, four loops to start from, and a link to share yours. Your loop and your pearls are saved in the browser. The clam isn't, so each visit, and each loop that you open, begins with a new one at lap 1. Only one loop is saved, so the page asks before another replaces yours. Undo brings it back until you leave the page, or change the loop in another tab.
 
 ## How the clam thinks
 
@@ -44,6 +44,7 @@ These hold for every input, for calls that return. They say nothing of a call th
 - **A suggestion is in the scale of the tune that was forecast, and no note of that scale is less expected** the next time that the loop reaches the mark. Ties go as above. Adding it, as either kind of fish, changes no other beat of the loop. That note then sounds, with the surprise that was promised, and snaps the clam exactly if that was promised too.
 - **A lantern fish comes on the lap that it was added for, and once in every 2, 3 or 4 laps,** as chosen. On all the other laps, its beat has the regular fish or the rest that it had before.
 - **A preview is made of the four beats before the suggestion,** or as many as there have been. Each has the note that the tune has on that beat's own lap. Then comes the suggested note, with a thump exactly if it would snap.
+- **No loop from the menu or a link replaces your own unless you agree.** Telling your own loop from a ready-made one is only tested.
 
 ### Checked by the compiler
 
@@ -68,7 +69,7 @@ It's all in site/src, with each file's tests and styles beside it. The test of t
 | Part | Files |
 |-|-|
 | The rules, which have no vars or views | notes, memory, prediction, clam, tune, piece, performance, sounds, audition, tally, dares, link, songs |
-| The state | editor, player, plan, preview, commands |
+| The state | editor, player, plan, preview, opening, commands |
 | The sound | speaker, synth |
 | The views | app, toolbar, score, ruler, water, fish, gauge, seabed, stage, shell, planner, counts, pearls, sharing, help |
 

@@ -5,27 +5,18 @@ import widgets/dialog
 import widgets/toasts
 import ./editor
 import ./link
-import ./player
+import ./opening
 
 task open_shared_loop {
   code = router.query("loop") else return
   if link.decode(code) is some(piece) {
-    if not editor.would_lose_work(piece) or await may_replace_own_work() { player.open(piece) }
+    await opening.open_if_agreed(piece, "Open the shared loop?")
   } else {
     toasts.show("That link is damaged, so its loop couldn't be opened.", kind: :error)
   }
 
   // Otherwise a reload would open it again, over any changes.
   router.replace("?")
-}
-
-fn may_replace_own_work() -> Bool {
-  await dialog.confirm(
-    "Open the shared loop?",
-    detail: "It replaces the one that you were working on. Undo brings yours back until you leave the page.",
-    accept: "Open it",
-    decline: "Keep mine",
-  )
 }
 
 fn address_of_loop() -> Text {

@@ -4,6 +4,7 @@ import widgets/menus
 import ./editor
 import ./help { HelpDialog }
 import ./notes { Scale }
+import ./opening
 import ./piece { fastest_tempo, slowest_tempo }
 import ./player
 import ./sharing { ShareDialog }
@@ -69,7 +70,7 @@ view Settings() {
     <menus.Menu>
       view label() { <Icon name={icons.fish}/>"Loops" }
       for song in Song.all {
-        <menus.MenuItem aria-label={song.title} on.click={player.open(song.piece())}>
+        <menus.MenuItem aria-label={song.title} on.click={opening.open_song(song)}>
           <span class="song">{song.title}<small>{song.blurb}</small></span>
         </menus.MenuItem>
       }
