@@ -100,6 +100,18 @@ test "each choice of how often it swims brings the fish on just those laps" {
   expect plucked().map(note => if note == :high_c { "x" } else { "." }).join("") == laps
 }
 
+test "a note that's added for every lap, and then as a lantern fish, skips laps" {
+  set_time_limit(120s)
+  tab = open_with("1... .... .... .... .... .... .... ....")
+  tab.click("Mark bar 1, beat 1")
+  tab.click("Add C′")
+  tab.type("How often it swims", "1 lap in 2")
+  tab.click("Add C′")
+  expect has_fish(tab, "Bar 1, beat 1: C′, one lap in 2") and fish_count(tab) == 1
+  play_beats(tab, 33)
+  expect plucked() == [:high_c] and caption(tab)[1] == "A rest."
+}
+
 test "the mark is moved by the arrow keys, and removed by a second click or its button" {
   tab = open_with(riff)
   tab.click("Mark bar 1, beat 1")

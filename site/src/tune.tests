@@ -61,3 +61,11 @@ test "a bar is copied with its rests, and without its visitors" {
   tune.clear_bar(1)
   expect tune.beats[..28].all(beat => beat == Beat {})
 }
+
+test "drawing or copying a fish onto a visitor's spot doesn't make its note sound on every lap" {
+  var tune = Tune {}
+  tune.add_fish(1, 6)
+  tune.plant(5, 6, 2)
+  if each(true, false) { tune.add_fish(5, 6) } else { tune.copy_bar(0, 1) }
+  expect [5, 37].map(time => tune.degree_at(time)) == [6, none]
+}
