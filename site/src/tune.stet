@@ -66,6 +66,9 @@ pub fn Tune.degree_at(self, time: Time) -> Degree? {
   claim result
     == if here.visitor is some(rare) and rare.is_due(time) { some(rare.degree) } else { here.fish }
 
+  // A visitor's note is never heard on a lap that it skips, however the tune was made.
+  claim if here.visitor is some(rare) and not rare.is_due(time) { result != rare.degree }
+
   beat = @beats[step_at(time)]
   if beat.visitor is some(visitor) and visitor.is_due(time) { return visitor.degree }
   beat.fish
