@@ -14,7 +14,7 @@ It's written in Stet, whose web pages are experimental. It has been tried only i
 - **Press Play,** or Space. Click in the water to add, move or remove a fish, or drag the mouse to draw several. Each bar's menu copies or clears it.
 - **Watch the Surprise strip.** A column is how surprising that beat will be next time, and a dot is how surprising it was last time. Above the dashed line, the clam snaps.
 - **Click a beat in that strip to mark it.** The page suggests the note of the scale that the clam least expects there. Preview it, or add it.
-- **A trick wears off,** so add it as a lantern fish, which visits on only one lap in 2, 3 or 4. It first comes the next time that the loop reaches its beat.
+- **A trick wears off,** so add it as a lantern fish, which visits on only one lap in 2, 3 or 4. It first comes the next time that the loop reaches its beat. A beat has room for one lantern fish, so adding another suggestion there replaces it.
 - **"What it expects"** has the counts behind the marked beat's prediction, or else the playhead's.
 
 There are five pearls to earn, four loops to start from, and a link to share yours. Your loop and your pearls are saved in the browser. The clam isn't, so each visit, and each loop that you open, begins with a new one at lap 1. Only one loop is saved, so the page asks before another replaces yours. Undo brings it back until you leave the page, or change the loop in another tab.
@@ -42,7 +42,7 @@ These hold for every input, for calls that return. They say nothing of a call th
 - **A beat asks for the right sounds:** the note that the clam heard, a gulp exactly at a flinch, and a thump exactly at a snap, as hard as the shell was wide.
 - **The forecast is what will happen.** For each beat of the coming lap, it's what playing on would give, if nothing is changed.
 - **A suggestion is in the scale of the tune that was forecast, and no note of that scale is less expected** the next time that the loop reaches the mark. Ties go as above. Adding it, as either kind of fish, changes no other beat of the loop. That note then sounds, with the surprise that was promised, and snaps the clam exactly if that was promised too.
-- **A lantern fish comes on the lap that it was added for, and once in every 2, 3 or 4 laps,** as chosen. On all the other laps, its beat has the regular fish or the rest that it had before.
+- **A lantern fish comes on the lap that it was added for, and once in every 2, 3 or 4 laps,** as chosen. Its note is never heard there on the other laps. They have the beat's regular fish, or a rest if there's none or it's the same note.
 - **A preview is made of the four beats before the suggestion,** or as many as there have been. Each has the note that the tune has on that beat's own lap. Then comes the suggested note, with a thump exactly if it would snap.
 - **No loop from the menu or a link replaces your own unless you agree.** Telling your own loop from a ready-made one is only tested.
 

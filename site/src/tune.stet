@@ -53,6 +53,11 @@ pub proof fn visits_are_a_period_apart(visitor: Visitor, visit: Time, later: Tim
 // A visitor takes the regular fish's place on the laps that it comes.
 pub data Beat { fish: Degree? = none, visitor: Visitor? = none }
 
+// A regular fish that's in the visitor's own spot is hidden, and silent, until the visitor goes.
+fn Beat.visible_fish(self) -> Degree? {
+  if @visitor?.degree == @fish { none } else { @fish }
+}
+
 pub type Beats = List<Beat> where it.size == step_count
 
 pub data Tune { scale: Scale = :major, beats: Beats = List.filled(step_count, Beat {}) }
@@ -63,15 +68,18 @@ pub Tune is Json
 
 pub fn Tune.degree_at(self, time: Time) -> Degree? {
   spec here = @beats[time % 32]
-  claim result
-    == if here.visitor is some(rare) and rare.is_due(time) { some(rare.degree) } else { here.fish }
+  claim result == match here.visitor {
+    some(rare) if rare.is_due(time) => some(rare.degree)
+    some(rare) if here.fish == rare.degree => none
+    else => here.fish
+  }
 
   // A visitor's note is never heard on a lap that it skips, however the tune was made.
   claim if here.visitor is some(rare) and not rare.is_due(time) { result != rare.degree }
 
   beat = @beats[step_at(time)]
   if beat.visitor is some(visitor) and visitor.is_due(time) { return visitor.degree }
-  beat.fish
+  beat.visible_fish()
 }
 
 pub fn Tune.sound_at(self, time: Time) -> Note? {
@@ -104,11 +112,14 @@ pub fn Tune.plant(edit self, time: Time, degree: Degree, period: Period?) {
   claim @sound_at(time) == some(@scale.note(degree)) and @scale == old @scale
   claim every step in 0..step_count { step == step_at(time) or @beats[step] == old @beats[step] }
 
-  // On the laps that a visitor skips, the beat has the regular fish that it had before.
+  // On the laps that a visitor skips, the beat has the regular fish that it had before, unless
+  // that's the very same note.
+  spec regular = old @beats[step_at(time)].fish
+  spec stand_in = if regular == degree { none } else { regular }
   claim every other: Time {
     if step_at(other) == step_at(time) {
       is_skipped = period is some(laps) and (lap_at(other) - lap_at(time)) % laps != 0
-      @degree_at(other) == if is_skipped { old @beats[step_at(time)].fish } else { some(degree) }
+      @degree_at(other) == if is_skipped { stand_in } else { some(degree) }
     }
   }
 
@@ -122,7 +133,7 @@ pub fn Tune.plant(edit self, time: Time, degree: Degree, period: Period?) {
 // Visitors stay where they are, since a trick that's in every bar is no trick.
 pub fn Tune.copy_bar(edit self, from: Bar, to: Bar) {
   for beat in 0..beats_per_bar {
-    @beats[to * beats_per_bar + beat].fish = @beats[from * beats_per_bar + beat].fish
+    @beats[to * beats_per_bar + beat].fish = @beats[from * beats_per_bar + beat].visible_fish()
   }
 }
 

@@ -69,3 +69,13 @@ test "drawing or copying a fish onto a visitor's spot doesn't make its note soun
   if each(true, false) { tune.add_fish(5, 6) } else { tune.copy_bar(0, 1) }
   expect [5, 37].map(time => tune.degree_at(time)) == [6, none]
 }
+
+test "a fish that's hidden by a visitor isn't copied, and is back once the visitor goes" {
+  var tune = Tune {}
+  tune.add_fish(5, 6)
+  tune.plant(5, 6, 2)
+  tune.copy_bar(1, 2)
+  expect tune.beats[9] == Beat {}
+  tune.remove_fish(5, 6)
+  expect [5, 37].map(time => tune.degree_at(time)) == [6, 6]
+}
