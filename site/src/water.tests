@@ -41,6 +41,21 @@ test "a stroke draws several fish, and is undone in one step" {
   expect fish_count(tab) == 2
 }
 
+test "a stroke that goes on after an Undo can be undone too" {
+  set_time_limit(120s)
+  tab = open_with("..5. .... .... .... .... .... .... ....")
+  point_at(tab, "Bar 1, beat 1: C")
+  tab.pointer_down()
+  point_at(tab, "Bar 1, beat 2: C")
+  tab.press("ctrl+z")
+  point_at(tab, "Bar 1, beat 3: C")
+  tab.pointer_up()
+  expect has_fish(tab, "Bar 1, beat 3: C") and fish_count(tab) == 1
+
+  tab.press("ctrl+z")
+  expect has_fish(tab, "Bar 1, beat 3: G")
+}
+
 test "dragging a fish upward moves it, even if the button is let go outside the water" {
   set_time_limit(120s)
   tab = open_with("1... .... .... .... .... .... .... ....")
