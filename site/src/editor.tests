@@ -1,0 +1,57 @@
+import json
+import test_tabs { BrowserTab, css }
+import ./helpers { QuietSpeaker, open_with, riff }
+import ./speaker { Speaker }
+
+with test_tabs, Speaker = QuietSpeaker {}
+
+// The edits that are made a bit at a time, and the things that can happen between two bits.
+type Drag = stroke | tempo | threshold
+type Interruption = nothing | undo | undo_and_redo | other_tab
+
+fn drag_on(tab: BrowserTab, drag: Drag, distance: Int) {
+  match drag {
+    :stroke => tab.point_at(css("#spot-{distance}-7"), 5.0, 5.0)
+    :tempo => tab.type("Tempo", "{100 + distance}")
+    :threshold => tab.type("Threshold", "{30 + distance}")
+  }
+}
+
+fn saved_piece(tab: BrowserTab) -> Piece {
+  json.decode<Piece>(tab.stored(:local, "clam.piece") else panic("nothing is saved"))
+}
+
+test "whatever interrupts a drag, one Undo takes back all of it, and nothing else" {
+  set_time_limit(120s)
+  (drag, interruption) = (Drag.all[each(0..3)], Interruption.all[each(0..4)])
+  tab = open_with(riff)
+  var before = saved_piece(tab)
+  if drag == :stroke {
+    drag_on(tab, drag, 0)
+    tab.pointer_down()
+  }
+
+  drag_on(tab, drag, 1)
+  match interruption {
+    :nothing => {}
+    :undo => tab.press("ctrl+z")
+    :undo_and_redo => {
+      for key in ["ctrl+z", "ctrl+shift+z"] { tab.press(key) }
+      before = saved_piece(tab)
+    }
+    :other_tab => {
+      before = Song.hiccup.piece()
+      tab.store(:local, "clam.piece", json.encode(before))
+    }
+  }
+
+  for distance in [2, 3] { drag_on(tab, drag, distance) }
+  if drag == :stroke { tab.pointer_up() }
+  after = saved_piece(tab)
+  expect after != before and tab.is_disabled("Redo")
+
+  tab.press("ctrl+z")
+  expect saved_piece(tab) == before
+  tab.press("ctrl+shift+z")
+  expect saved_piece(tab) == after
+}
