@@ -29,7 +29,7 @@ claim before player.open(piece) {
   editor.would_lose_work(piece) returned false or dialog.confirm returned true
 }
 
-claim never uses editor.replace_piece except [player.open, editor.change, editor.slide]
+claim never uses editor.replace_piece except [player.open, editor.change, editor.continue_drag]
 
 view Page() {
   <main class="reef dark" on.keydown={commands.press(event)}>

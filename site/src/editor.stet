@@ -2,9 +2,10 @@
 import storage
 import extra/undo
 import ./clam { Threshold }
+import ./notes { Degree }
 import ./piece { Piece, Tempo }
 import ./songs { Song }
-import ./tune { Tune }
+import ./tune { Step, Tune }
 
 var history = undo.History<Piece>.new(200)
 
@@ -26,44 +27,48 @@ pub fn replace_piece(piece: Piece) -> ignorable Bool {
   if piece == @current { return false }
   @history.record(@current)
   @saved.set(piece)
-  @sliding = none
+  @dragging = none
   true
 }
 
-pub fn change(make_change: fn(edit Tune)) -> ignorable Bool {
+pub fn change(make_change: fn(edit Tune)) {
   var piece = copy @current
   make_change(edit piece.tune)
   replace_piece(piece)
 }
 
-// Changes the tune as part of the previous step.
-pub fn amend(make_change: fn(edit Tune)) {
-  var piece = copy @current
-  make_change(edit piece.tune)
-  @saved.set(piece)
+// An edit that's made a bit at a time, and is one step for Undo.
+type Drag = stroke | tempo | threshold
+
+// The drag that made the latest step. Its next moves are part of that step.
+var dragging: Drag? = none
+
+pub fn set_tempo(tempo: Tempo) { continue_drag(:tempo, Piece { ..@current, tempo }) }
+
+pub fn set_threshold(threshold: Threshold) {
+  continue_drag(:threshold, Piece { ..@current, threshold })
 }
 
-type Slider = tempo | threshold
+pub fn begin_stroke() { @dragging = none }
 
-// The slider that made the latest step. Its next moves are part of that step.
-var sliding: Slider? = none
+pub fn draw_fish(step: Step, degree: Degree) {
+  var piece = copy @current
+  piece.tune.add_fish(step, degree)
+  continue_drag(:stroke, piece)
+}
 
-pub fn set_tempo(tempo: Tempo) { slide(:tempo, Piece { ..@current, tempo }) }
-
-pub fn set_threshold(threshold: Threshold) { slide(:threshold, Piece { ..@current, threshold }) }
-
-fn slide(slider: Slider, piece: Piece) {
-  if @sliding == slider and @can_undo {
+fn continue_drag(drag: Drag, piece: Piece) {
+  if @dragging == drag and @can_undo {
     @saved.set(piece)
   } else if replace_piece(piece) {
-    @sliding = slider
+    @dragging = drag
   }
 }
 
 pub fn undo_change() {
   var piece = copy @current
   if @history.undo(edit piece) { @saved.set(piece) }
-  @sliding = none
+  @dragging = none
 }
 
 pub fn redo_change() {

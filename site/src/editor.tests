@@ -5,8 +5,6 @@ import ./speaker { Speaker }
 
 with test_tabs, Speaker = QuietSpeaker {}
 
-// The edits that are made a bit at a time, and the things that can happen between two bits.
-type Drag = stroke | tempo | threshold
 type Interruption = nothing | undo | undo_and_redo | other_tab
 
 fn drag_on(tab: BrowserTab, drag: Drag, distance: Int) {
@@ -23,7 +21,8 @@ fn saved_piece(tab: BrowserTab) -> Piece {
 
 test "whatever interrupts a drag, one Undo takes back all of it, and nothing else" {
   set_time_limit(120s)
-  (drag, interruption) = (Drag.all[each(0..3)], Interruption.all[each(0..4)])
+  (drag, interruption) =
+    (Drag.all[each(0..Drag.all.size)], Interruption.all[each(0..Interruption.all.size)])
   tab = open_with(riff)
   var before = saved_piece(tab)
   if drag == :stroke {

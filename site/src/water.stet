@@ -11,7 +11,7 @@ import ./tune { Step, beats_per_bar, next_arrival, place_name, step_count }
 data Spot { step: Step, degree: Degree }
 
 // A press of the mouse, which turns into a stroke once it reaches a second spot.
-data Press { start: Spot, is_stroke: Bool = false, has_changed_tune: Bool = false }
+data Press { start: Spot, is_stroke: Bool = false }
 
 var press: Press? = none
 
@@ -36,23 +36,19 @@ fn begin_press(spot: Spot, event: PointerEvent) {
 
 fn drag_to(spot: Spot) {
   held = copy @press else return
-  if not held.is_stroke { draw(held.start) }
-  draw(spot)
-}
-
-// However long a stroke is, it's one step for Undo.
-fn draw(spot: Spot) {
-  var stroke = @press else return
-  if stroke.has_changed_tune {
-    editor.amend(it => it.add_fish(spot.step, spot.degree))
-  } else {
-    stroke.has_changed_tune = editor.change(it => it.add_fish(spot.step, spot.degree))
+  if not held.is_stroke {
+    editor.begin_stroke()
+    draw(held.start)
   }
 
-  sound_out(spot)
-  stroke.is_stroke = true
-  @press = stroke
+  draw(spot)
+  @press = Press { ..held, is_stroke: true }
   @has_just_drawn = true
+}
+
+fn draw(spot: Spot) {
+  editor.draw_fish(spot.step, spot.degree)
+  sound_out(spot)
 }
 
 fn toggle(spot: Spot, event: PointerEvent) {

@@ -41,6 +41,20 @@ test "a stroke draws several fish, and is undone in one step" {
   expect fish_count(tab) == 2
 }
 
+test "two strokes are two steps for Undo" {
+  set_time_limit(120s)
+  tab = open_with(silence)
+  for bar in [1, 2] {
+    point_at(tab, "Bar {bar}, beat 1: C")
+    tab.pointer_down()
+    point_at(tab, "Bar {bar}, beat 2: C")
+    tab.pointer_up()
+  }
+
+  tab.click("Undo")
+  expect has_fish(tab, "Bar 1, beat 2: C") and fish_count(tab) == 2
+}
+
 test "a stroke that goes on after an Undo can be undone too" {
   set_time_limit(120s)
   tab = open_with("..5. .... .... .... .... .... .... ....")
