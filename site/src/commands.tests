@@ -13,6 +13,14 @@ test "Space plays and pauses, even just after a click on a fish" {
   expect tab.is_visible(role(:button, "Play")) and fish_count(tab) == 1
 }
 
+test "Space plays after the mark has been removed" {
+  tab = open_with(riff)
+  tab.click("Mark bar 1, beat 2")
+  tab.click("Remove the mark")
+  tab.press("space")
+  expect tab.is_visible("Pause")
+}
+
 test "Space on another button presses only that button" {
   tab = open_with(riff)
   tab.press_in("Mute", "space")
