@@ -1,4 +1,4 @@
-import test_tabs { role }
+import test_tabs { BrowserTab, css, role }
 import ./helpers { QuietSpeaker, caption, fish_count, open_with, riff, silence }
 import ./speaker { Speaker }
 
@@ -19,6 +19,39 @@ test "Space plays after the mark has been removed" {
   tab.click("Remove the mark")
   tab.press("space")
   expect tab.is_visible("Pause")
+}
+
+// The panels, tables and sliders, which can have the focus but have no use for Space.
+const bystanders = ":is([tabindex], input):not(button)"
+
+test "Space plays and pauses wherever the focus is, unless it's on a button or a select" {
+  set_time_limit(120s)
+  tab = open_with(riff)
+  tab.click("Mark bar 1, beat 2")
+
+  // Tab goes from the mark to the end of the page, and Shift+Tab to its start.
+  var tried = 0
+  for (key, presses) in [("tab", 9), ("shift+tab", 17)] {
+    tab.focus("Mark bar 1, beat 2")
+    for _ in 0..presses {
+      tab.press(key)
+      if tab.count(css("{bystanders}:focus")) == 0 { continue }
+      check_space(tab)
+      tried += 1
+    }
+  }
+
+  // Only a click reaches the planner itself.
+  tab.click(css(".planner h2"))
+  check_space(tab)
+  expect tried + 1 == tab.count(css(bystanders))
+}
+
+fn check_space(tab: BrowserTab) {
+  tab.press("space")
+  expect tab.is_visible("Pause")
+  tab.press("space")
+  expect tab.is_visible(role(:button, "Play"))
 }
 
 test "Space on another button presses only that button" {
