@@ -1,4 +1,5 @@
 // The keyboard shortcuts.
+import browser
 import widgets/shortcuts { Command }
 import ./editor
 import ./player
@@ -17,8 +18,7 @@ pub const commands: List<Command<Shortcut>> = [
 var listener = shortcuts.Listener()
 
 pub fn press(event: KeyEvent) {
-  // Space is left to whichever control has the focus.
-  if event.key == " " and not event.target_is_self { return }
+  if event.key == " " and focus_needs_space() { return }
   shortcut = @listener.press(event, commands) else return
   match shortcut {
     :play => if not event.repeat { player.toggle() }
@@ -27,6 +27,11 @@ pub fn press(event: KeyEvent) {
     :redo => editor.redo_change()
     :mute => if not event.repeat { speaker.toggle_mute() }
   }
+}
+
+// Space presses a button and opens a select. A panel or a slider has no use for it.
+fn focus_needs_space() -> Bool {
+  document.active_element is some(focused) and focused.matches("button, select")
 }
 
 // In the water, Space would undo the click that put the focus there, so it plays and pauses
