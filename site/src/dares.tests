@@ -29,6 +29,10 @@ test "an old trick is the same note on the same beat, after a lap off" {
   expect earned_by([(5, :b), (70, :b)]).is_empty()
 }
 
+test "a snap has had its lap off even if another note snapped in its place" {
+  expect earned_by([(5, :b), (37, :a), (69, :b)]) == [:old_trick]
+}
+
 test "a hat trick is within one lap, and the first doesn't count" {
   expect earned_by([(32, :b), (40, :a), (63, :d)]) == [:hat_trick]
   expect earned_by([(33, :b), (40, :a), (64, :d)]).is_empty()
