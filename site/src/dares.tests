@@ -38,3 +38,25 @@ test "a hat trick is within one lap, and the first doesn't count" {
   expect earned_by([(33, :b), (40, :a), (64, :d)]).is_empty()
   expect earned_by([(0, :b), (8, :a), (31, :d)]).is_empty()
 }
+
+// Each lap has a rest, an A or a B on each of three beats, and every note snaps.
+type Choice = Int where 0 <= it <= 2
+
+test "the dares that look back agree with a search of all the snaps so far" (
+  laps: List<[Choice; 3]>,
+) {
+  var snaps = List<(Time, Note)>()
+  for lap, choices in laps {
+    for step, choice in choices {
+      if choice == 0 { continue }
+      (time, note) = (lap * 32 + step, if choice == 1 { Note.a } else { Note.b })
+      has_snapped = snaps.any(((then, heard)) => then % 32 == step and heard == note)
+      has_rested = lap > 0 and not snaps.has((time - 32, note))
+      snaps.push((time, note))
+
+      met = earned_by(snaps)
+      expect met.has(:old_trick) == (has_snapped and has_rested)
+      expect met.has(:hat_trick) == (lap > 0 and snaps.count(snap => snap.0 / 32 == lap) == 3)
+    }
+  }
+}
