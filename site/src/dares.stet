@@ -14,12 +14,12 @@ pub table Dare   | title: Str       | goal: Str {
 
 pub Dare is Json
 
-data Snap { lap: Int, note: Note? }
+data Trick { step: Step, note: Note? }
 
-// Watches one clam, and keeps the latest snap at each step.
-pub type Judge { snaps: Map<Step, Snap> }
+// Watches one clam, and keeps the latest lap on which each trick snapped it.
+pub type Judge { last_laps: Map<Trick, Int> }
 
-pub fn Judge.new() -> Judge { Judge { snaps: Map() } }
+pub fn Judge.new() -> Judge { Judge { last_laps: Map() } }
 
 // Returns the dares that this beat meets. `mood` is the clam's once it has heard the beat.
 pub fn Judge.watch(
@@ -34,14 +34,14 @@ pub fn Judge.watch(
   }
 
   (step, lap) = (step_at(time), lap_at(time))
-  is_old_trick =
-    @snaps.get(step) is some(earlier) and earlier.note == hearing.sound and lap - earlier.lap >= 2
-  @snaps[step] = Snap { lap, note: hearing.sound }
+  trick = Trick { step, note: hearing.sound }
+  is_old_trick = @last_laps.get(trick) is some(earlier) and lap - earlier >= 2
+  @last_laps[trick] = lap
 
   var met = List<Dare>()
   if marked == step { met.push(:on_the_mark) }
   if mood_at(hearing.ease_before) == :asleep { met.push(:rude_awakening) }
   if is_old_trick { met.push(:old_trick) }
-  if lap > 0 and @snaps.count((_, snap) => snap.lap == lap) >= 3 { met.push(:hat_trick) }
+  if lap > 0 and @last_laps.count((_, last_lap) => last_lap == lap) >= 3 { met.push(:hat_trick) }
   met
 }
