@@ -124,6 +124,13 @@ test "the mark is moved by the arrow keys, and removed by a second click or its 
   expect offer(tab).is_empty() and tab.count(css(".ghost-fish")) == 0
 }
 
+test "an arrow key goes on from the beat whose mark has just been removed" {
+  tab = open_with(riff)
+  tab.click("Mark bar 6, beat 1")
+  for key in ["enter", "right"] { tab.press(key) }
+  expect tab.is_visible("A snap at bar 6, beat 2")
+}
+
 test "the gauge draws each beat's next surprise and its last, against the threshold" {
   tab = open_with("1351 37.. .... .... .... .... .... ....")
   expect tab.count(css(".gauge .next")) == 6 and tab.count(css(".gauge .last")) == 0
