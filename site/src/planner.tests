@@ -131,6 +131,15 @@ test "an arrow key goes on from the beat whose mark has just been removed" {
   expect tab.is_visible("A snap at bar 6, beat 2")
 }
 
+test "an arrow key marks the beat beside the focus, wherever the mark was" {
+  set_time_limit(120s)
+  tab = open_with(riff)
+  (key, from, to) = each(("left", 0, 31), ("left", 20, 19), ("right", 20, 21), ("right", 31, 0))
+  if each(none, some(7), some(from)) is some(marked) { tab.click(css("#moment-{marked}")) }
+  tab.press_in(css("#moment-{from}"), key)
+  expect tab.is_focused(css(`.moment[aria-pressed="true"]`)) and tab.is_focused(css("#moment-{to}"))
+}
+
 test "the gauge draws each beat's next surprise and its last, against the threshold" {
   tab = open_with("1351 37.. .... .... .... .... .... ....")
   expect tab.count(css(".gauge .next")) == 6 and tab.count(css(".gauge .last")) == 0
