@@ -28,7 +28,7 @@ pub fn summary(hearing: Hearing) -> Text {
   "{note.label}, surprise {hearing.prediction.surprise(note).text()}{ending}"
 }
 
-fn move_mark(event: KeyEvent) {
+fn move_mark(from: Step, event: KeyEvent) {
   across = match event.key {
     "ArrowLeft" => -1
     "ArrowRight" => 1
@@ -36,7 +36,7 @@ fn move_mark(event: KeyEvent) {
   }
 
   event.prevent_default()
-  step = ((plan.marked else 0) + across).floor_mod(step_count)
+  step = (from + across).floor_mod(step_count)
   plan.mark(step)
   Window.focus("moment-{step}")
 }
@@ -44,7 +44,7 @@ fn move_mark(event: KeyEvent) {
 pub view Gauge() {
   live threshold = editor.current.threshold
 
-  <div class="gauge" role="group" aria-label="Surprise" on.keydown={move_mark(event)}>
+  <div class="gauge" role="group" aria-label="Surprise">
     <span class="title">"Surprise"</span>
     for step in 0..step_count { <Moment step={step}/> }
     <div class="threshold" style.bottom="{height_of(Surprise { tenths: 10 * @threshold })}%"></div>
@@ -65,6 +65,7 @@ view Moment(step: Step) {
     data-tip="Next time: {summary(@next)}"
     tabindex={if (plan.marked else 0) == step { 0 } else { -1 }}
     on.click={plan.mark(if @is_marked { none } else { step })}
+    on.keydown={move_mark(step, event)}
   >
     if @next.surprise() is some(surprise) {
       <span class="next is-{@next.reaction.name}" style.height="{height_of(surprise)}%"></span>
