@@ -1,5 +1,7 @@
 import test_tabs { BrowserTab, css, role, wait }
 import ./helpers { QuietSpeaker, caption, open_tune, open_with, play_beats, riff }
+import ./notes { Note, Scale }
+import ./songs
 import ./speaker { Speaker }
 import ./tune { Tune }
 
@@ -69,6 +71,34 @@ test "a lantern fish casts a shadow only on its own laps" {
   expect tab.count(css(".shadow")) == 0 and tab.texts(css(".swimmer small")) == ["1/2"]
   play_beats(tab, 32)
   expect tab.count(css(".shadow")) == 1
+}
+
+// The notes of the fish on this beat that are drawn larger than the rest, as the one that sounds
+// is.
+fn swollen(tab: BrowserTab, step: Int) -> List<Note> {
+  var notes = List<Note>()
+  for degree, note in Scale.major.notes() {
+    (spot, fish) = (css("#spot-{step}-{degree}"), css("#spot-{step}-{degree} .swimmer"))
+    if tab.count(fish) > 0 and tab.bounding_box(fish).width > 1.4 * tab.bounding_box(spot).width {
+      notes.push(note)
+    }
+  }
+
+  notes
+}
+
+// A B takes the E's place on the first lap, and on every other one after it.
+fn open_with_lantern() -> BrowserTab {
+  var tune = Tune { beats: songs.bars("135. .... .... .... .... .... .... ....") }
+  tune.plant(1, 6, 2)
+  open_tune(tune)
+}
+
+test "the lantern fish swells when it's stepped to, and not the fish that it stands in for" {
+  set_time_limit(120s)
+  tab = open_with_lantern()
+  for _ in 0..2 { tab.click("Play one beat") }
+  expect swollen(tab, 1) == [:b]
 }
 
 test "nothing is heard while it's paused, and starting over brings a new clam" {
