@@ -1,5 +1,5 @@
 import test_tabs { BrowserTab, css, role, wait }
-import ./helpers { QuietSpeaker, caption, open_tune, open_with, play_beats, riff }
+import ./helpers { QuietSpeaker, caption, open_tune, open_with, play_beats, plucked, riff }
 import ./notes { Note, Scale }
 import ./songs
 import ./speaker { Speaker }
@@ -99,6 +99,36 @@ test "the lantern fish swells when it's stepped to, and not the fish that it sta
   tab = open_with_lantern()
   for _ in 0..2 { tab.click("Play one beat") }
   expect swollen(tab, 1) == [:b]
+}
+
+test "however a beat is played, the only fish that swells is the one that's heard" {
+  set_time_limit(120s)
+  tab = open_with_lantern()
+  laps_before = each(0, 1)
+  if laps_before > 0 { play_beats(tab, 32 * laps_before) }
+
+  // Each of these ends part of the way through the second beat.
+  match each("playing", "paused", "lead-in", "suggestion") {
+    "playing" => {
+      tab.click("Play")
+      wait(450ms)
+    }
+    "paused" => play_beats(tab, 2)
+    "lead-in" => {
+      play_beats(tab, 4)
+      tab.click("Mark bar 2, beat 2")
+      tab.click("Preview")
+      wait(100ms)
+    }
+    else => {
+      tab.click("Mark bar 1, beat 2")
+      tab.click("Preview")
+      wait(if laps_before == 0 { 350ms } else { 1100ms })
+    }
+  }
+
+  expect tab.count(css("#spot-1-0.lit")) == 1
+  expect swollen(tab, 1) == [plucked().last() else panic("nothing was played")]
 }
 
 test "nothing is heard while it's paused, and starting over brings a new clam" {
