@@ -9,7 +9,9 @@ import ./speaker
 import ./tune { Step, step_at }
 
 // The beat that's being previewed, if any is.
-pub var playhead: Step? = none
+pub var playing: Cue? = none
+
+pub live playhead: Step? = @playing.map(cue => step_at(cue.time))
 
 pub action play(cues: List<Cue>) {
   restart if running
@@ -26,14 +28,14 @@ pub action play(cues: List<Cue>) {
 
   player.pause()
   for cue in cues {
-    @playhead = step_at(cue.time)
+    @playing = cue
     speaker.play(cue.sounds)
     await sleep(editor.current.beat_length())
   }
 
   // The note is left to ring for a moment.
   await sleep(500ms)
-  @playhead = none
+  @playing = none
 }
 
 // A preview is out of date once the loop has moved on, or the mark or the piece has changed.
@@ -51,5 +53,5 @@ task stop_for_the_loop {
 
 fn cancel() {
   play.stop()
-  @playhead = none
+  @playing = none
 }

@@ -59,7 +59,7 @@
 /* A visitor and the regular fish share a beat, and this one won't sound next time. */
 .swimmer.away { opacity: 0.45 }
 
-.lit .swimmer:not(.away) {
+.sounding .swimmer {
   scale: 1.35;
   transition: none;
 }
