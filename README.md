@@ -48,9 +48,9 @@ These hold for every input, for calls that return. They say nothing of a call th
 
 ### Checked by the compiler
 
-**Previewing never teaches the clam anything.** Forecasts and suggestions work on copies. The code that plays a preview can't add a note to any memory, play a beat, or read or write the var that holds the real clam, through any function, even one that's added later. Anywhere on the page, a note is added to a memory only by playing a beat or making a forecast, and only the loop's clock, the transport buttons and the keys can play a beat.
+**Previewing never teaches the clam anything.** Forecasts and suggestions work on copies. The code that plays a preview can't add a note to any memory, play a beat, or read or write the var that holds the real clam, through any function, even one that's added later. The Preview button's own handler reaches the clam only by reading the forecast and the suggestion, and can't start the loop. Anywhere on the page, a note is added to a memory only by playing a beat or making a forecast, and only the loop's clock, the transport buttons and the keys can play a beat.
 
-That check rests on two things: `Memory.after` is the only function that adds to a memory, and the var's first value calls `Clam()`. It doesn't stop other code, such as the Preview button's own handler, from resetting the clam or starting the loop. So tests also compare a clam that has sat through previews, with and without a snap, with one that hasn't.
+That check rests on two things: `Memory.after` is the only function that adds to a memory, and the var's first value calls `Clam()`. So tests also compare a clam that has sat through previews, with and without a snap, with one that hasn't.
 
 ### Only tested
 

@@ -56,6 +56,12 @@ view Invitation() {
 }
 
 view Offer(suggestion: Suggestion) {
+  // preview.stet's claims cover the preview itself. These cover the button that starts it, which
+  // reaches the real clam only by reading the forecast and the suggestion.
+  claim never uses clam.Clam.new except [player.forecast, plan.suggestion]
+  claim never uses player.start_over
+  claim never uses player.toggle
+
   live step = step_at(suggestion.time)
 
   <header>
