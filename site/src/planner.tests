@@ -1,9 +1,11 @@
-import test_tabs { BrowserTab, css }
+import test_tabs { BrowserTab, css, role, wait }
 import ./helpers {
-  QuietSpeaker, caption, fish_count, has_fish, open_with, play_beats, plucked, riff,
+  QuietSpeaker, caption, fish_count, has_fish, open_tune, open_with, play_beats, plucked, riff,
 }
 import ./notes { Note }
+import ./songs
 import ./speaker { Speaker }
+import ./tune { Tune }
 
 with test_tabs, Speaker = QuietSpeaker {}
 
@@ -138,6 +140,17 @@ test "an arrow key marks the beat beside the focus, wherever the mark was" {
   if each(none, some(7), some(from)) is some(marked) { tab.click(css("#moment-{marked}")) }
   tab.press_in(css("#moment-{from}"), key)
   expect tab.is_focused(css(`.moment[aria-pressed="true"]`)) and tab.is_focused(css("#moment-{to}"))
+}
+
+// An open tooltip keeps its words, so they have to stay true as the loop goes on.
+test "a tooltip that's left open doesn't promise a lantern fish that has been and gone" {
+  var tune = Tune { beats: songs.bars(riff) }
+  tune.plant(6, 6, 4)
+  tab = open_tune(tune)
+  tab.click("Play")
+  tab.hover("Mark bar 2, beat 3")
+  wait(3s)
+  expect plucked().has(:b) and not tab.has_text(role(:tooltip), "Next time: B")
 }
 
 test "the gauge draws each beat's next surprise and its last, against the threshold" {
