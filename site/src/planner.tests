@@ -153,6 +153,21 @@ test "a tooltip that's left open doesn't promise a lantern fish that has been an
   expect plucked().has(:b) and not tab.has_text(role(:tooltip), "Next time: B")
 }
 
+test "a tooltip names its lap, and is still right about it after the loop has gone by" {
+  set_time_limit(120s)
+  (beats_before, step, lap) = each((1, 6, 1), (6, 6, 1), (7, 6, 2), (32, 6, 2), (32, 31, 2))
+  var tune = Tune { beats: songs.bars(riff) }
+  tune.plant(step, 6, 2)
+  tab = open_tune(tune)
+  play_beats(tab, beats_before)
+  tab.hover(css("#moment-{step}"))
+  wait(1s)
+  tip = tab.texts(role(:tooltip)).join("")
+
+  play_beats(tab, 32)
+  expect tip.starts_with("On lap {lap}: {plucked()[(lap - 1) * 32 + step].label}, surprise")
+}
+
 test "the gauge draws each beat's next surprise and its last, against the threshold" {
   tab = open_with("1351 37.. .... .... .... .... .... ....")
   expect tab.count(css(".gauge .next")) == 6 and tab.count(css(".gauge .last")) == 0
