@@ -4,7 +4,7 @@ import ./editor
 import ./plan
 import ./player
 import ./prediction { Surprise }
-import ./tune { Step, beats_per_bar, place_name, step_count }
+import ./tune { Step, beats_per_bar, lap_at, next_arrival, place_name, step_count }
 
 // The scale is logarithmic, and reaches the top at a surprise of 2^8.
 const doublings_shown = 8.0
@@ -55,6 +55,9 @@ view Moment(step: Step) {
   live next = player.forecast.at(step)
   live is_marked = plan.marked == step
 
+  // An open tooltip keeps its words while the loop plays on, so it can't just say "next time".
+  live lap = lap_at(next_arrival(step, player.now)) + 1
+
   <button
     id="moment-{step}"
     class="moment plain"
@@ -62,7 +65,7 @@ view Moment(step: Step) {
     class.lit={player.playhead == step}
     aria-label="Mark {place_name(step).lower_ascii()}"
     aria-pressed={@is_marked}
-    data-tip="Next time: {summary(@next)}"
+    data-tip="On lap {@lap}: {summary(@next)}"
     tabindex={if (plan.marked else 0) == step { 0 } else { -1 }}
     on.click={plan.mark(if @is_marked { none } else { step })}
     on.keydown={move_mark(step, event)}

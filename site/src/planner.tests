@@ -150,7 +150,7 @@ test "a tooltip that's left open doesn't promise a lantern fish that has been an
   tab.click("Play")
   tab.hover("Mark bar 2, beat 3")
   wait(3s)
-  expect plucked().has(:b) and not tab.has_text(role(:tooltip), "Next time: B")
+  expect plucked().has(:b) and tab.has_text(role(:tooltip), "On lap 1: B")
 }
 
 test "a tooltip names its lap, and is still right about it after the loop has gone by" {

@@ -46,7 +46,7 @@ fn check_beat(tab: BrowserTab, heard: [Note?], threshold: Int) -> Note? {
   is_shut = tab.is_visible(role(:img, "The clam is 0% open"))
 
   note = plucked().get(notes_before) else {
-    expect caption(tab)[1] == "A rest." and outlook == "Next time: a rest"
+    expect caption(tab)[1] == "A rest." and outlook == "On lap 1: a rest"
     expect thumps == 0 and not is_shut
     return none
   }
@@ -62,7 +62,7 @@ fn check_beat(tab: BrowserTab, heard: [Note?], threshold: Int) -> Note? {
   }
 
   expect caption(tab)[1] == "{verb} {note.label}: surprise {shown(surprise)}"
-  expect outlook == "Next time: {note.label}, surprise {shown(surprise)}{ending}"
+  expect outlook == "On lap 1: {note.label}, surprise {shown(surprise)}{ending}"
   expect is_shut == snaps and thumps == Int(snaps)
   note
 }
