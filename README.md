@@ -57,7 +57,7 @@ That check rests on two things: `Memory.after` is the only function that adds to
 No proof covers what the page hands to those rules, or what it does with their answers.
 
 - **The wiring.** Page tests read back the counts table, the suggestion in each scale, the strip, the laps of each kind of lantern fish and a preview's notes, and compare them with figures that were worked out by hand. Others mix previews, edits and settings, and compare each beat and suggestion with a plain model that's given only the notes that were played. A `tested claim` says that every snap gets a new splash.
-- **The picture.** The gap between the shell's lips is measured in Chromium, before and after a snap. Colors and animations aren't checked.
+- **The picture.** The gap between the shell's lips is measured in Chromium, before and after a snap, and so is which fish swells as a note sounds. Other animations and colors aren't checked.
 - **The sound.** test/sound.py records the built page in Chromium, a beat at a time. It checks that sound reaches the output, the pitch of all 13 notes, the thump, the gulp and the hum, and that two loud loops don't clip. It can't judge whether that sounds good, or how steady the beat is on a real device.
 - **The figures that the rules start from:** each scale's notes, the 128 beats that a note lasts, and how fast the shell opens.
 - That an old trick works again, and the table's percentages, moods, pearls, editing, Undo, saving, links, Mute, the keys and the phone layout.
