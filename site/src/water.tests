@@ -5,6 +5,14 @@ with test_tabs
 
 fn point_at(tab: test_tabs.BrowserTab, spot: Str) { tab.point_at(spot, 5.0, 5.0) }
 
+// Presses on the first spot, reaches each of the others in one move, and lets go.
+fn sweep(tab: test_tabs.BrowserTab, spots: [Str]) {
+  point_at(tab, spots[0])
+  tab.pointer_down()
+  for spot in spots[1..] { point_at(tab, spot) }
+  tab.pointer_up()
+}
+
 test "the page opens with a loop to play" {
   tab = open_tab("/")
   expect fish_count(tab) == 26
@@ -39,6 +47,14 @@ test "a stroke draws several fish, and is undone in one step" {
   expect fish_count(tab) == 3
   tab.click("Bar 1, beat 1: C")
   expect fish_count(tab) == 2
+}
+
+test "a fast stroke leaves no holes" {
+  set_time_limit(120s)
+  tab = open_with(silence)
+  sweep(tab, ["Bar 4, beat 1: E", "Bar 4, beat 4: E", "Bar 5, beat 4: E"])
+  expect fish_count(tab) == 8
+  for step in 12..20 { expect tab.count(css("#spot-{step}-2 .fish")) == 1 }
 }
 
 test "two strokes are two steps for Undo" {
