@@ -1,6 +1,6 @@
 import json
 import test_tabs { BrowserTab, css }
-import ./helpers { QuietSpeaker, open_with, riff }
+import ./helpers { QuietSpeaker, open_with, riff, saved_piece }
 import ./speaker { Speaker }
 
 with test_tabs, Speaker = QuietSpeaker {}
@@ -13,10 +13,6 @@ fn drag_on(tab: BrowserTab, drag: Drag, distance: Int) {
     :tempo => tab.type("Tempo", "{100 + distance}")
     :threshold => tab.type("Threshold", "{30 + distance}")
   }
-}
-
-fn saved_piece(tab: BrowserTab) -> Piece {
-  json.decode<Piece>(tab.stored(:local, "clam.piece") else panic("nothing is saved"))
 }
 
 test "whatever interrupts a drag, one Undo takes back all of it, and nothing else" {

@@ -17,6 +17,10 @@ pub fn open_tune(tune: Tune) -> BrowserTab {
   tab
 }
 
+pub fn saved_piece(tab: BrowserTab) -> Piece {
+  json.decode<Piece>(tab.stored(:local, "clam.piece") else panic("nothing is saved"))
+}
+
 pub const silence = ".... .... .... .... .... .... .... ...."
 
 pub fn fish_count(tab: BrowserTab) -> Int { tab.count(css(".water .fish")) }

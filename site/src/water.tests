@@ -1,5 +1,8 @@
+import random
 import test_tabs { css, open_tab }
-import ./helpers { fish_count, has_fish, open_with, silence }
+import ./helpers { fish_count, has_fish, open_tune, open_with, saved_piece, silence }
+import ./songs { Song }
+import ./tune { Tune }
 
 with test_tabs
 
@@ -55,6 +58,89 @@ test "a fast stroke leaves no holes" {
   sweep(tab, ["Bar 4, beat 1: E", "Bar 4, beat 4: E", "Bar 5, beat 4: E"])
   expect fish_count(tab) == 8
   for step in 12..20 { expect tab.count(css("#spot-{step}-2 .fish")) == 1 }
+}
+
+test "a jump is filled in along its line, and is undone in one step" {
+  set_time_limit(120s)
+  (from, to, drawn) = each(
+    ("Bar 1, beat 1: C", "Bar 2, beat 4: C′", "1234 5678 .... .... .... .... .... ...."),
+    ("Bar 1, beat 1: C", "Bar 1, beat 3: D", "122. .... .... .... .... .... .... ...."),
+    ("Bar 1, beat 3: D", "Bar 1, beat 1: C", "122. .... .... .... .... .... .... ...."),
+    ("Bar 8, beat 4: E", "Bar 1, beat 1: E", "3333 3333 3333 3333 3333 3333 3333 3333"),
+  )
+  tab = open_with(silence)
+  sweep(tab, [from, to])
+  expect saved_piece(tab).tune.beats == songs.bars(drawn)
+  tab.click("Undo")
+  expect fish_count(tab) == 0 and tab.is_disabled("Undo")
+  tab.click("Redo")
+  expect saved_piece(tab).tune.beats == songs.bars(drawn)
+}
+
+test "a jump replaces regular fish, and leaves a lantern fish alone" {
+  set_time_limit(120s)
+  tab = open_tab("/")
+  tab.click("Mark bar 7, beat 1")
+  tab.type("How often it swims", "1 lap in 4")
+  tab.click("Add B")
+  sweep(tab, ["Bar 6, beat 4: C", "Bar 7, beat 3: C"])
+
+  var drawn = Tune { beats: songs.bars("1356 5.3. 1356 865. 1356 5.31 1112 1.5.") }
+  drawn.plant(24, 6, 4)
+  expect saved_piece(tab).tune == drawn and has_fish(tab, "Bar 7, beat 1: B, one lap in 4")
+}
+
+test "nothing is filled in across a trip outside the water" {
+  set_time_limit(120s)
+  tab = open_with(silence)
+  point_at(tab, "Bar 1, beat 1: C")
+  tab.pointer_down()
+  point_at(tab, "Bar 1, beat 2: C")
+  tab.point_at(each(css("h1"), css("#moment-4"), css(".note-name", text: "E")), 5.0, 5.0)
+  point_at(tab, "Bar 3, beat 1: C")
+  tab.pointer_up()
+  expect saved_piece(tab).tune.beats == songs.bars("11.. .... 1... .... .... .... .... ....")
+}
+
+// Tries every row of every beat in between, from the top down so that the higher wins a tie.
+fn plain_fill(edit model: Tune, from: Spot, to: Spot) {
+  for step in (min(from.step, to.step) + 1)..max(from.step, to.step) {
+    rise = F64((to.degree - from.degree) * (step - from.step)) / F64(to.step - from.step)
+    rows: List<Degree> = [7, 6, 5, 4, 3, 2, 1, 0]
+    model.beats[step].fish = rows.min_by(row => (F64(row - from.degree) - rise).abs())
+  }
+}
+
+test "any stroke puts a fish on each beat that it crosses in the water, and is one step for Undo" {
+  set_time_limit(120s)
+  var dice = random.new(each(0..3))
+  before = Song.night_dive.piece().tune
+  tab = open_tune(before)
+  for _ in 0..4 {
+    var model = copy before
+    var last = Spot { step: dice.below(32), degree: dice.below(8) }
+    tab.point_at(css("#spot-{last.step}-{last.degree}"), 5.0, 5.0)
+    tab.pointer_down()
+    model.beats[last.step].fish = last.degree
+    for _ in 0..4 {
+      next = Spot { step: dice.below(32), degree: dice.below(8) }
+      if dice.below(4) == 0 {
+        tab.point_at(css("h1"), 5.0, 5.0)
+      } else {
+        plain_fill(edit model, last, next)
+      }
+
+      tab.point_at(css("#spot-{next.step}-{next.degree}"), 5.0, 5.0)
+      model.beats[next.step].fish = next.degree
+      expect saved_piece(tab).tune == model
+      last = next
+    }
+
+    tab.pointer_up()
+    expect saved_piece(tab).tune == model
+    tab.click("Undo")
+    expect saved_piece(tab).tune == before and tab.is_disabled("Undo")
+  }
 }
 
 test "two strokes are two steps for Undo" {
