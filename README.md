@@ -12,6 +12,7 @@ It's written in Stet, whose web pages are experimental. It has been tried only i
 ## How to play
 
 - **Press Play,** or Space. Click in the water to add, move or remove a fish, or drag the mouse to draw several. Each bar's menu copies or clears it.
+- **Draw as fast as you like.** Each beat that a stroke jumps over gets a regular fish, on the row nearest the straight line, or the higher row at a tie. Those fish don't sound as they're drawn. A stroke replaces regular fish, leaves lantern fish alone, and is one step for Undo. Nothing is filled in across a trip outside the water, and the note names beside it count as outside.
 - **Watch the Surprise strip.** A column is how surprising that beat will be next time, and a dot is how surprising it was last time. Above the dashed line, the clam snaps.
 - **Click a beat in that strip to mark it.** The page suggests the note of the scale that the clam least expects there. Preview it, or add it.
 - **A trick wears off,** so add it as a lantern fish, which visits on only one lap in 2, 3 or 4. It first comes the next time that the loop reaches its beat. A beat has room for one lantern fish, so adding another suggestion there replaces it.
@@ -44,6 +45,7 @@ These hold for every input, for calls that return. They say nothing of a call th
 - **A suggestion is in the scale of the tune that was forecast, and no note of that scale is less expected** the next time that the loop reaches the mark. Ties go as above. Adding it, as either kind of fish, changes no other beat of the loop. That note then sounds, with the surprise that was promised, and snaps the clam exactly if that was promised too.
 - **A lantern fish comes on the lap that it was added for, and once in every 2, 3 or 4 laps,** as chosen. Its note is never heard there on the other laps. They have the beat's regular fish, or a rest if there's none or it's the same note.
 - **A preview is made of the four beats before the suggestion,** or as many as there have been. Each has the note that the tune has on that beat's own lap. Then comes the suggested note, with a thump exactly if it would snap.
+- **A stroke's move from one spot to another leaves no holes.** It puts a regular fish where it lands, and on each beat in between, on the row nearest the line, or the higher at a tie. It changes no other beat, and no lantern fish. Following the pointer, the stroke's first fish, trips outside the water and Undo are only tested.
 - **No loop from the menu or a link replaces your own unless you agree.** Telling your own loop from a ready-made one is only tested.
 
 ### Checked by the compiler
@@ -68,7 +70,7 @@ It's all in site/src, with each file's tests and styles beside it. The test of t
 
 | Part | Files |
 |-|-|
-| The rules, which have no vars or views | notes, memory, prediction, clam, tune, piece, performance, sounds, audition, tally, dares, link, songs |
+| The rules, which have no vars or views | notes, memory, prediction, clam, tune, stroke, piece, performance, sounds, audition, tally, dares, link, songs |
 | The state | editor, player, plan, preview, opening, commands |
 | The sound | speaker, synth |
 | The views | app, toolbar, score, ruler, water, fish, gauge, seabed, stage, shell, planner, counts, pearls, sharing, help |

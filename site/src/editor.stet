@@ -2,10 +2,10 @@
 import storage
 import extra/undo
 import ./clam { Threshold }
-import ./notes { Degree }
 import ./piece { Piece, Tempo }
 import ./songs { Song }
-import ./tune { Step, Tune }
+import ./stroke { Spot, extend_stroke }
+import ./tune { Tune }
 
 var history = undo.History<Piece>.new(200)
 
@@ -51,9 +51,9 @@ pub fn set_threshold(threshold: Threshold) {
 
 pub fn begin_stroke() { @dragging = none }
 
-pub fn draw_fish(step: Step, degree: Degree) {
+pub fn draw_fish(from: Spot, to: Spot) {
   var piece = copy @current
-  piece.tune.add_fish(step, degree)
+  extend_stroke(edit piece.tune, from, to)
   continue_drag(:stroke, piece)
 }
 

@@ -1,6 +1,7 @@
 import random
 import test_tabs { css, open_tab }
 import ./helpers { fish_count, has_fish, open_tune, open_with, saved_piece, silence }
+import ./notes { Degree }
 import ./songs { Song }
 import ./tune { Tune }
 
