@@ -1,6 +1,6 @@
 import test_tabs { css, role, wait }
 import ./helpers { QuietSpeaker, caption, open_tune, open_with, play_beats, played, plucked, riff }
-import ./songs
+import ./songs { Song }
 import ./speaker { Speaker }
 import ./tune { Tune }
 
@@ -86,6 +86,18 @@ test "a clam that has sat through previews ends up just like one that hasn't" {
   expect tab.screen() == control.screen()
   for each_tab in [tab, control] { play_beats(each_tab, 8) }
   expect tab.screen() == control.screen()
+}
+
+test "a clam that has heard a lap or more still remembers it after a preview" {
+  set_time_limit(120s)
+  (beats, verdict) = each((40, "Didn't mind C: surprise 4.1"), (160, "Expected C: surprise 1.9"))
+  tab = open_tune(Song.lagoon.piece().tune)
+  play_beats(tab, beats)
+  tab.click("Mark bar 7, beat 1")
+  tab.click("Preview")
+  wait(2s)
+  tab.click("Play one beat")
+  expect caption(tab)[1] == verdict
 }
 
 test "a preview pauses the loop" {
