@@ -50,9 +50,9 @@ These hold for every input, for calls that return. They say nothing of a call th
 
 ### Checked by the compiler
 
-**Previewing never teaches the clam anything.** Forecasts and suggestions work on copies. The code that plays a preview can't add a note to any memory, play a beat, or read or write the var that holds the real clam, through any function, even one that's added later. The Preview button's own handler reaches the clam only by reading the forecast and the suggestion, and can't start the loop. Anywhere on the page, a note is added to a memory only by playing a beat or making a forecast, and only the loop's clock, the transport buttons and the keys can play a beat.
+**Previewing never changes the clam, however long it has been listening.** Forecasts and suggestions work on copies. The code that plays a preview can't add a note to any memory, play a beat, or read or write the var that holds the real clam, through any function, even one that's added later. The Preview button's own handler reaches that var only by reading the forecast, and can't start the loop. The tasks that cut a preview short reach it only by reading the count of beats. Anywhere on the page, a note is added to a memory only by playing a beat or making a forecast, and only the loop's clock, the transport buttons and the keys can play a beat.
 
-That check rests on two things: `Memory.after` is the only function that adds to a memory, and the var's first value calls `Clam()`. So tests also compare a clam that has sat through previews, with and without a snap, with one that hasn't.
+The claims name the var, `player.performance`, so neither its first value nor the clam's age matters. They rest on three things: all of the clam is in that var, `Memory.after` is the only function that adds to a memory, and no other code acts on a preview. A new task or handler that watched for previews and then wiped the clam would compile. So tests also compare a clam that has sat through previews with one that hasn't, at several ages from 1 to 260 beats, with previews that finish and ones that are cut short.
 
 ### Only tested
 

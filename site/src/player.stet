@@ -12,8 +12,8 @@ import ./tune { Step, Time, lap_at, step_at }
 
 const warm_up = 80ms
 
-// preview.stet's claims keep it away from this var by ruling out `Clam()`, so its first value has
-// to make the clam.
+// The claims in preview.stet and planner.stet keep a preview away from this var by name, so all of
+// the clam has to stay in it.
 var performance = Performance {}
 var judge = Judge()
 

@@ -16,8 +16,14 @@ pub live playhead: Step? = @playing.map(cue => step_at(cue.time))
 pub action play(cues: List<Cue>) {
   restart if running
 
-  // Nothing that a preview calls can learn a note, or so much as touch the var that has the real
-  // clam. The compiler counts a use of a var as a call of whatever makes its first value.
+  // Nothing that a preview calls can so much as read the var that has the real clam, or those that
+  // record how it took each beat.
+  claim never uses player.performance
+  claim never uses player.past
+  claim never uses player.last_snap
+  claim never uses player.judge
+
+  // It can't learn a note, or make a new clam.
   claim never uses memory.Memory.after
   claim never uses clam.Clam.new
 
@@ -42,11 +48,15 @@ pub action play(cues: List<Cue>) {
 task stop_when_stale {
   restart on player.now, plan.marked, editor.current
 
+  claim never uses player.performance except [player.now]
+
   cancel()
 }
 
 task stop_for_the_loop {
   run while player.is_playing
+
+  claim never uses player.performance
 
   cancel()
 }

@@ -1,4 +1,4 @@
-import test_tabs { css, role, wait }
+import test_tabs { BrowserTab, css, role, wait }
 import ./helpers { QuietSpeaker, caption, open_tune, open_with, play_beats, played, plucked, riff }
 import ./songs { Song }
 import ./speaker { Speaker }
@@ -98,6 +98,40 @@ test "a clam that has heard a lap or more still remembers it after a preview" {
   wait(2s)
   tab.click("Play one beat")
   expect caption(tab)[1] == verdict
+}
+
+// It begins to forget at 128 beats.
+test "at any age, a clam is the same after a preview, however that ends" {
+  set_time_limit(120s)
+  tune = Song.ambush.piece().tune
+  (tab, control) = (open_tune(tune), open_tune(tune))
+  var heard = 0
+  for age in [1, 31, 64, 127, 135, 260] {
+    for each_tab in [tab, control] {
+      play_beats(each_tab, age - heard)
+      each_tab.click("Mark bar 7, beat 1")
+    }
+
+    tab.click("Preview")
+    wait(2s)
+    expect tab.screen() == control.screen() and gape(tab) == gape(control)
+
+    preview_for_a_moment(tab)
+    for each_tab in [tab, control] { play_beats(each_tab, 1) }
+    preview_for_a_moment(tab)
+    for each_tab in [tab, control] { each_tab.click("Remove the mark") }
+    expect tab.screen() == control.screen() and gape(tab) == gape(control)
+    heard = age + 1
+  }
+}
+
+fn preview_for_a_moment(tab: BrowserTab) {
+  tab.click("Preview")
+  wait(100ms)
+}
+
+fn gape(tab: BrowserTab) -> Text? {
+  tab.attribute(css(`[aria-label^="The clam is"]`), "aria-label")
 }
 
 test "a preview pauses the loop" {
