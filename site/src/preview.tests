@@ -2,6 +2,7 @@ import test_tabs { BrowserTab, css, role, wait }
 import ./helpers { QuietSpeaker, caption, open_tune, open_with, play_beats, played, plucked, riff }
 import ./songs { Song }
 import ./speaker { Speaker }
+import ./sounds { Sound }
 import ./tune { Tune }
 
 with test_tabs, Speaker = QuietSpeaker {}
@@ -53,6 +54,40 @@ test "a preview lights each beat as it sounds, at the loop's tempo" {
     expect tab.count(css("#spot-{4 + done}-0.lit")) == 1 and plucked().size == done + 1
     wait(500ms)
   }
+}
+
+// Presses Preview, and returns each step that lights up, with what's heard while it's lit.
+fn watch_preview(tab: BrowserTab) -> List<Text> {
+  var seen = List<Text>(), sounds_before = played().size
+  tab.click("Preview")
+  wait(125ms)
+  while tab.count(css(".earmuffs")) == 1 {
+    id = tab.attribute(css(".lane:last-child .lit"), "id") else panic("a spot has no id")
+    step = "{id.split('-').list()[1]}:"
+    if not (seen.last() is some(last) and last.starts_with(step)) { seen.push(step) }
+    for sound in played()[sounds_before..] { seen[seen.size - 1].add(" {name_of(sound)}") }
+    sounds_before = played().size
+    wait(250ms)
+  }
+
+  seen
+}
+
+fn name_of(sound: Sound) -> Text {
+  match sound {
+    :pluck(note) => note.label
+    :thump(_) => "thump"
+    :gulp => "gulp"
+    :hum(_, _) => "hum"
+  }
+}
+
+test "a mark in the last bar is previewed there" {
+  tab = open_tune(Song.lagoon.piece().tune)
+  tab.click("Mark bar 8, beat 1")
+  expect tab.texts(css(".offer p > *"))
+    == ["It least expects B.", "Surprise 142.0, so it would snap."]
+  expect watch_preview(tab) == ["24: E", "25: G", "26: E", "27: D", "28: B thump"]
 }
 
 test "a preview has no thump if the clam wouldn't snap" {
