@@ -44,7 +44,7 @@ These hold for every input, for calls that return. They say nothing of a call th
 - **The forecast is what will happen.** For each beat of the coming lap, it's what playing on would give, if nothing is changed.
 - **A suggestion is in the scale of the tune that was forecast, and no note of that scale is less expected** the next time that the loop reaches the mark. Ties go as above. Adding it, as either kind of fish, changes no other beat of the loop. That note then sounds, with the surprise that was promised, and snaps the clam exactly if that was promised too.
 - **A lantern fish comes on the lap that it was added for, and once in every 2, 3 or 4 laps,** as chosen. Its note is never heard there on the other laps. They have the beat's regular fish, or a rest if there's none or it's the same note.
-- **A preview is made of the four beats before the suggestion,** or as many as there have been. Each has the note that the tune has on that beat's own lap. Then comes the suggested note, with a thump exactly if it would snap.
+- **A preview is made of the four beats before the suggestion,** or as many as there have been. Each has the note that the tune has on that beat's own lap. Then comes the suggested note, with a thump exactly if it would snap. The Preview button asks for just that, from the current forecast, for the beat of the panel's suggestion. That the panel has the marked beat's suggestion, and that the preview is then played as asked, are only tested, at all 32 beats.
 - **A stroke's move from one spot to another leaves no holes.** It puts a regular fish where it lands, and on each beat in between, on the row nearest the line, or the higher at a tie. It changes no other beat, and no lantern fish. Following the pointer, the stroke's first fish, trips outside the water and Undo are only tested.
 - **No loop from the menu or a link replaces your own unless you agree.** Telling your own loop from a ready-made one is only tested.
 

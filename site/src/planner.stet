@@ -63,6 +63,12 @@ view Offer(suggestion: Suggestion) {
   claim never uses player.start_over
   claim never uses player.toggle
 
+  // What's previewed is the audition of the beat that's on offer, and ends on that beat.
+  claim before preview.play(cues) { cues == audition(player.forecast, step_at(suggestion.time)) }
+  claim before preview.play(cues) {
+    cues.last() is some(ending) and step_at(ending.time) == step_at(suggestion.time)
+  }
+
   live step = step_at(suggestion.time)
 
   <header>

@@ -90,6 +90,29 @@ test "a mark in the last bar is previewed there" {
   expect watch_preview(tab) == ["24: E", "25: G", "26: E", "27: D", "28: B thump"]
 }
 
+test "at every beat, a preview leads up to the mark, and ends as the panel promised" {
+  set_time_limit(120s)
+  (age, threshold) = each((0, 16), (45, 64))
+  tune = Song.night_dive.piece().tune
+  tab = open_tune(tune)
+  tab.type("Threshold", "{threshold}")
+  if age > 0 { play_beats(tab, age) }
+  for marked in age..age + 32 {
+    tab.click(css("#moment-{marked % 32}"))
+    var expected = List<Text>()
+    for time in max(marked - 4, 0)..marked {
+      heard = tune.sound_at(time).map(note => " {note.label}") else ""
+      expected.push("{time % 32}:{heard}")
+    }
+
+    offer = tab.texts(css(".offer p > *"))
+    offered = offer[0].replace("It least expects ", "").replace(".", "")
+    thump = if offer[1].ends_with("so it would snap.") { " thump" } else { "" }
+    expected.push("{marked % 32}: {offered}{thump}")
+    expect watch_preview(tab) == expected
+  }
+}
+
 test "a preview has no thump if the clam wouldn't snap" {
   tab = open_with(riff)
   tab.click("Mark bar 1, beat 1")
