@@ -74,16 +74,19 @@
 
 .legend {
   position: absolute;
-  top: 0.3rem;
-  left: 50%;
-  display: flex;
-  gap: 1rem;
-  margin: 0;
-  padding: 0;
+  inset: 0.3rem 0 auto;
   color: var(--mist);
   font-size: 11px;
   white-space: nowrap;
-  translate: -50%;
+}
+
+.legend, .legend ul {
+  display: flex;
+  flex-wrap: wrap;
+  gap: 0 1rem;
+  justify-content: center;
+  margin: 0;
+  padding: 0;
 }
 
 .legend li {
@@ -97,11 +100,24 @@
   width: 7px;
   height: 11px;
   border-radius: 2px 2px 0 0;
-  background: var(--calm);
+  background: var(--mist);
 }
 
 .key-threshold { width: 16px }
 
+.key-color {
+  width: 9px;
+  height: 9px;
+  border-radius: 2px;
+  background: var(--tone, var(--calm));
+}
+
 @media (width < 1120px) {
   .title { background: #0a5f82 }
+
+  /* It may wrap here, so it gets a row of the seabed to itself. */
+  .legend {
+    position: static;
+    grid-area: 1 / 1 / auto / -1;
+  }
 }

@@ -80,9 +80,16 @@ view Moment(step: Step) {
 }
 
 pub view Legend() {
-  <ul class="legend">
-    <li><span class="key-next"></span>"Next time around"</li>
-    <li><span class="key-last"></span>"Last time"</li>
-    <li><span class="key-threshold"></span>"It snaps above {editor.current.threshold}"</li>
-  </ul>
+  <div class="legend">
+    <ul>
+      <li><span class="key-next"></span>"Next time around"</li>
+      <li><span class="key-last"></span>"Last time"</li>
+      <li><span class="key-threshold"></span>"It snaps above {editor.current.threshold}"</li>
+    </ul>
+    <ul>
+      <li><span class="key-color"></span>"Green is calm"</li>
+      <li><span class="key-color is-flinch"></span>"Yellow is a flinch"</li>
+      <li><span class="key-color is-snap"></span>"Red is a snap"</li>
+    </ul>
+  </div>
 }

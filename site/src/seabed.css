@@ -69,7 +69,7 @@
     grid-template-columns: repeat(auto-fit, minmax(min(100%, 350px), 1fr));
     align-content: start;
     align-items: start;
-    padding: 1.6rem 0.6rem 1rem;
+    padding: 0.3rem 0.6rem 1rem;
     background: linear-gradient(transparent 20rem, #ecdfb4 0);
   }
 
