@@ -56,10 +56,11 @@ pub view Counts() {
 }
 
 fn columns_for(prediction: Prediction) -> List<data_table.Column> {
-  (second_last, last) = (prediction.second_last?.label else "–", prediction.last?.label else "–")
+  last = prediction.last?.label else "one"
+  last_two = prediction.second_last.map(note => "{note.label} {last}") else "two"
   [
     data_table.column("note", "Note", sortable: false),
-    data_table.column("after_two.strength", "After {second_last} {last}", sortable: false),
+    data_table.column("after_two.strength", "After {last_two}", sortable: false),
     data_table.column("after_one.strength", "After {last}", sortable: false),
     data_table.column("anywhere.strength", "Anywhere", sortable: false),
     data_table.column("points", "Points", sortable: false),

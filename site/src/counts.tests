@@ -1,4 +1,4 @@
-import test_tabs { BrowserTab, css, role }
+import test_tabs { BrowserTab, css, open_tab, role }
 import ./helpers { QuietSpeaker, open_with, play_beats }
 import ./speaker { Speaker }
 
@@ -48,4 +48,13 @@ test "with no mark, the counts follow the playhead" {
   tab.click(role(:tab, "Up next"))
   expect subject(tab) == "Bar 3, beat 2: a rest"
   expect tab.texts(css(".counts th"))[1] == "After E A"
+}
+
+test "a heading that lacks its notes says how many it's about" {
+  (beats, two, one) =
+    each((0, "After two", "After one"), (1, "After two", "After C"), (2, "After C E", "After E"))
+  tab = open_tab("/")
+  for _ in 0..beats { tab.click("Play one beat") }
+  tab.click(role(:tab, "Up next"))
+  expect tab.texts(css(".counts th"))[1..3] == [two, one]
 }
