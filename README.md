@@ -16,13 +16,23 @@ It's written in Stet, whose web pages are experimental. It has been tried only i
 - **Watch the Surprise strip.** A column is how surprising that beat will be next time, and a dot is how surprising it was last time. Above the dashed line, the clam snaps. As the legend says, green is calm, yellow is a flinch and red is a snap.
 - **Click a beat in that strip to mark it.** The page suggests the note of the scale that the clam least expects there. Preview it, or add it.
 - **A trick wears off,** so add it as a lantern fish, which visits on only one lap in 2, 3 or 4. It first comes the next time that the loop reaches its beat. A beat has room for one lantern fish, so adding another suggestion there replaces it.
-- **"What it expects"** has the counts behind the marked beat's prediction, or else the playhead's. Its headings name the last notes, as in "After C E" and "After E". Where the clam doesn't remember enough notes for one, it reads "After two" or "After one".
+- **Will the trick last?** The suggestion's panel has a line for each of the four choices, like "1 lap in 2: snaps on 1 of 6 visits". That counts the fish's visits to come in the chart's twelve laps, as they'd go after adding it. Where adding would change nothing, the button reads "Added" and is disabled.
+- **"What it expects"** has the counts behind the picked cell's prediction, or else the marked beat's, or else the playhead's. Its headings name the last notes, as in "After C E" and "After E". Where the clam doesn't remember enough notes for one, it reads "After two" or "After one".
 
 There are five pearls to earn, four loops to start from, and a link to share yours. Your loop and your pearls are saved in the browser. The clam isn't, so each visit, and each loop that you open, begins with a new one at lap 1. Only one loop is saved, so the page asks before another replaces yours. Undo brings it back until you leave the page, or change the loop in another tab. To keep any other loop, keep its link.
 
 The Old trick pearl is for repeating a snap, with the same note on the same beat. It needs a lap without that snap in between, whether or not the note was played on that lap.
 
 Links have a limit. One that's cut off just before a lantern fish's part still opens, with no warning, and lacks that fish and any later lantern fish.
+
+### Planning twelve laps ahead
+
+- **"Laps ahead" shows and hides a chart,** which is hidden at first. It has a row for each of twelve laps, beginning with the lap of the next beat to be played, and a cell under each beat of the water. Beats already played are blank, and can't be picked. It follows every beat, edit and setting.
+- **A cell** shows a rest, calm, a flinch or a snap, in the strip's colors. It also shows whether a lantern fish visits, and whether the beat leaves the clam asleep. Its tooltip and spoken name read like "Lap 3, bar 6, beat 3: B, surprise 456.4, a snap". Each row gives its snaps to come, and its beats to come that leave the clam asleep.
+- **By keyboard,** the chart is one Tab stop. The arrow keys move, Enter picks, and Space plays or pauses, as it does in the water.
+- **Click a cell to pick it.** "What it expects" then names its lap and has its counts, as the piece stands. The mark and its suggestion stay as they were. The pick is dropped when you pick it again, when its beat is played, when the mark changes, when the chart is hidden, and with a new clam. It isn't saved.
+- **A picked cell offers the scale's eight notes as a lantern fish,** for 1 lap in 2, 3 or 4. Each new pick starts at 4. Each note shows the surprise that it would have in that cell once placed, and whether that's a flinch or a snap. That allows for its own earlier visits, and for whatever it displaces.
+- **Press a note to place the fish.** It comes on the picked lap, and every 2, 3 or 4 laps before and after. It replaces that beat's lantern fish, and changes no other beat. "Remove lantern fish" takes away just the beat's lantern fish, whichever laps it comes on. Each is one step for Undo, and keeps the pick.
 
 ## How the clam thinks
 
