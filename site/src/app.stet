@@ -19,8 +19,8 @@ import ./toolbar { Toolbar }
 with Speaker = WebAudio {}
 
 // Anywhere on the page, a note is learned only by playing a beat of the loop, or by the copy that a
-// forecast throws away. Only the loop's clock and "Play one beat" play one.
-claim never uses memory.Memory.after except [player.play_beat, performance.Performance.forecast]
+// rehearsal throws away. Only the loop's clock and "Play one beat" play one.
+claim never uses memory.Memory.after except [player.play_beat, performance.Performance.rehearse]
 claim never uses player.play_beat except [player.keep_time, player.step_once]
 claim never uses player.step_once except [toolbar.Transport, commands.press]
 

@@ -69,6 +69,8 @@ pub data Hearing { prediction: Prediction, sound: Note?, reaction: Reaction, eas
 
 pub fn Hearing.surprise(self) -> Surprise? { @prediction.surprise(try @sound) }
 
+pub fn Hearing.mood_after(self) -> Mood { mood_at(ease_after(@ease_before, @reaction)) }
+
 pub type Clam { pub readonly memory: Memory, pub readonly ease: Ease }
 
 // A new clam has heard nothing, and is peeping out.
@@ -91,6 +93,7 @@ pub fn Clam.hear(self, sound: Note?, threshold: Threshold) -> (Hearing, Clam) {
   // The prediction is made before the note is learned.
   claim hearing.prediction == predict(@memory) and hearing.sound == sound
   claim later.memory == @memory.after(sound) and hearing.ease_before == @ease
+  claim hearing.mood_after() == later.mood()
 
   // It snaps exactly when it gave the note less than one chance in `threshold`.
   claim (hearing.reaction == :snap) == match sound {

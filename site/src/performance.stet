@@ -21,7 +21,7 @@ fn one_beat_on(start: Performance, tune: Tune, threshold: Threshold) -> Performa
   start.next(tune, threshold).1
 }
 
-spec fn played_on(
+pub spec fn played_on(
   start: Performance,
   tune: Tune,
   threshold: Threshold,
@@ -29,6 +29,31 @@ spec fn played_on(
 ) -> Performance? {
   if beats <= 0 { return start }
   one_beat_on(try played_on(start, tune, threshold, beats - 1), tune, threshold)
+}
+
+// How the clam would take each of the coming beats, soonest first. It's a copy that hears them.
+pub fn Performance.rehearse(self, tune: Tune, threshold: Threshold, beats: Size) -> List<Hearing> {
+  claim result.size == beats
+  claim every ahead in 0..beats {
+    played_on(self, tune, threshold, ahead) is some(then)
+      and result[ahead] == then.next(tune, threshold).0
+  }
+
+  var hearings = List<Hearing>(), rehearsal = copy self
+  for done in 0..beats {
+    invariant hearings.size == done
+      and identical(some(rehearsal), played_on(self, tune, threshold, done))
+    invariant every ahead in 0..done {
+      played_on(self, tune, threshold, ahead) is some(then)
+        and hearings[ahead] == then.next(tune, threshold).0
+    }
+
+    (hearing, later) = rehearsal.next(tune, threshold)
+    hearings.push(hearing)
+    rehearsal = later
+  }
+
+  hearings
 }
 
 // How the clam will take each beat of the coming lap, soonest first, if nothing is changed. It
@@ -48,21 +73,7 @@ pub fn Performance.forecast(self, tune: Tune, threshold: Threshold) -> Forecast 
       and result.hearings[ahead] == then.next(tune, threshold).0
   }
 
-  var hearings = List<Hearing>(), rehearsal = copy self
-  for done in 0..step_count {
-    invariant hearings.size == done
-      and identical(some(rehearsal), played_on(self, tune, threshold, done))
-    invariant every ahead in 0..done {
-      played_on(self, tune, threshold, ahead) is some(then)
-        and hearings[ahead] == then.next(tune, threshold).0
-    }
-
-    (hearing, later) = rehearsal.next(tune, threshold)
-    hearings.push(hearing)
-    rehearsal = later
-  }
-
-  Forecast { tune, threshold, start: @now, hearings }
+  Forecast { tune, threshold, start: @now, hearings: @rehearse(tune, threshold, step_count) }
 }
 
 // What will happen the next time that the loop reaches a step.

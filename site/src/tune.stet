@@ -88,6 +88,10 @@ pub fn Tune.sound_at(self, time: Time) -> Note? {
   @scale.note(try @degree_at(time))
 }
 
+pub fn Tune.is_visited_at(self, time: Time) -> Bool {
+  @beats[step_at(time)].visitor is some(visitor) and visitor.is_due(time)
+}
+
 pub fn Tune.is_empty(self) -> Bool { @beats.all(beat => beat == Beat {}) }
 
 pub fn Tune.has_fish(self, step: Step, degree: Degree) -> Bool {
