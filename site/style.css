@@ -47,6 +47,9 @@ body {
   background: linear-gradient(#0b7892, #0a5f82 14rem, #0a4a6e 26rem);
 }
 
+/* The chart has three figures beside each lap. */
+.reef.charted { --gutter: 7.2rem }
+
 .side-panels {
   display: grid;
   gap: 0.6rem;

@@ -5,6 +5,8 @@ import ./commands
 import ./counts { Counts }
 import ./editor
 import ./gauge { Legend }
+import ./laps { ChartKeys }
+import ./lookahead
 import ./memory
 import ./pearls { Pearls }
 import ./performance
@@ -32,11 +34,11 @@ claim before player.open(piece) {
 claim never uses editor.replace_piece except [player.open, editor.change, editor.continue_drag]
 
 view Page() {
-  <main class="reef dark" on.keydown={commands.press(event)}>
+  <main class="reef dark" class.charted={lookahead.is_shown} on.keydown={commands.press(event)}>
     <Toolbar/>
     <Score/>
     <Seabed>
-      <Legend/>
+      <Legend>if lookahead.is_shown { <ChartKeys/> }</Legend>
       <div class="side-panels"><Planner/><Pearls/></div>
       <Stage/>
       <Counts/>

@@ -31,7 +31,7 @@ test "Space plays and pauses wherever the focus is, unless it's on a button or a
 
   // Tab goes from the mark to the end of the page, and Shift+Tab to its start.
   var tried = 0
-  for (key, presses) in [("tab", 9), ("shift+tab", 17)] {
+  for (key, presses) in [("tab", 9), ("shift+tab", 18)] {
     tab.focus("Mark bar 1, beat 2")
     for _ in 0..presses {
       tab.press(key)

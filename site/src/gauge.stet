@@ -79,7 +79,7 @@ view Moment(step: Step) {
   </button>
 }
 
-pub view Legend() {
+pub view Legend(children: view()) {
   <div class="legend">
     <ul>
       <li><span class="key-next"></span>"Next time around"</li>
@@ -91,5 +91,6 @@ pub view Legend() {
       <li><span class="key-color is-flinch"></span>"Yellow is a flinch"</li>
       <li><span class="key-color is-snap"></span>"Red is a snap"</li>
     </ul>
+    children()
   </div>
 }

@@ -2,7 +2,7 @@ import json
 import test_tabs { BrowserTab, css, open_blank_tab, wait }
 import ./notes { Note }
 import ./piece { Piece }
-import ./songs
+import ./songs { Song }
 import ./sounds { Sound }
 import ./speaker { Speaker }
 import ./tune { Tune }
@@ -15,6 +15,27 @@ pub fn open_tune(tune: Tune) -> BrowserTab {
   tab.store(:local, "clam.piece", json.encode(Piece { tune, tempo: 240 }))
   tab.visit("/")
   tab
+}
+
+pub fn open_chart(song: Song) -> BrowserTab {
+  tab = open_tune(song.piece().tune)
+  tab.click("Laps ahead")
+  tab
+}
+
+// One column of the figures beside the chart, from its first lap to its last.
+pub fn lap_figures(tab: BrowserTab, column: Str) -> Text { tab.texts(css(column)).join(" ") }
+
+// The name of each cell that's drawn as a snap.
+pub fn snaps_charted(tab: BrowserTab) -> List<Text> {
+  var names = List<Text>()
+  for lap in tab.texts(css(".lap-number")).filter_map(number => number.to_int()) {
+    for time in (lap - 1) * 32..lap * 32 {
+      if tab.count(css("#cell-{time} .is-snap")) > 0 { names.push(tab.name_of(css("#cell-{time}"))) }
+    }
+  }
+
+  names
 }
 
 pub fn saved_piece(tab: BrowserTab) -> Piece {

@@ -32,6 +32,9 @@ pub live now = @performance.now
 pub live listener: Clam = @performance.clam
 pub live forecast = @performance.forecast(editor.tune, editor.current.threshold)
 
+// A copy to look further ahead from.
+pub live so_far: Performance = @performance
+
 // The beat that was played last, if there has been one.
 pub live playhead: Step? = if @now == 0 { none } else { step_at(@now - 1) }
 pub live latest: Hearing? = if @playhead is some(step) { @past.get(step) } else { none }

@@ -1,6 +1,8 @@
-// The ruler, the water and the gauge, which scroll sideways together on a narrow screen.
+// The ruler, the water, the gauge and the chart, which scroll sideways together on a narrow screen.
 import ./commands
 import ./gauge { Gauge }
+import ./laps { LapsAhead }
+import ./lookahead
 import ./player
 import ./ruler { Ruler }
 import ./tune { beats_per_bar }
@@ -35,7 +37,11 @@ pub view Score() {
   >
     <div class="sheet" style.--beats-width="{tune.step_count * narrowest_beat}px">
       <Ruler/>
-      <div on.keydown={commands.take_space(event)}><Water/><Gauge/></div>
+      <div on.keydown={commands.take_space(event)}>
+        <Water/>
+        <Gauge/>
+        if lookahead.is_shown { <LapsAhead/> }
+      </div>
     </div>
   </div>
 }

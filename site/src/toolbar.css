@@ -44,6 +44,13 @@ h1 {
 
 .settings .slider { width: 13rem }
 
+.ahead { margin-left: 0.5rem }
+
+.ahead[aria-pressed="true"] {
+  color: var(--abyss);
+  background: var(--mist);
+}
+
 .song {
   display: grid;
   padding-block: 0.4rem;
@@ -84,9 +91,17 @@ h1 {
   }
 
   .settings {
+    flex-wrap: wrap;
+    gap: 0.3rem 0.5rem;
     order: 1;
     width: 100%;
   }
 
-  .settings .slider { flex: 1; min-width: 0 }
+  .ahead { margin-left: auto }
+
+  .settings .slider {
+    flex: 1 1 9rem;
+    order: 1;
+    min-width: 0;
+  }
 }

@@ -3,6 +3,7 @@ import icons { Icon }
 import widgets/menus
 import ./editor
 import ./help { HelpDialog }
+import ./lookahead
 import ./notes { Scale }
 import ./opening
 import ./piece { fastest_tempo, slowest_tempo }
@@ -94,6 +95,9 @@ view Settings() {
       />
       <output>{editor.current.tempo}</output>
     </label>
+    <button class="ahead" aria-pressed={lookahead.is_shown} on.click={lookahead.toggle()}>
+      <Icon name={icons.telescope}/>"Laps ahead"
+    </button>
   </div>
 }
 

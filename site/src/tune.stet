@@ -34,6 +34,10 @@ pub fn place_name(step: Step) -> Text {
   "Bar {step / beats_per_bar + 1}, beat {step % beats_per_bar + 1}"
 }
 
+pub fn moment_name(time: Time) -> Text {
+  "Lap {lap_at(time) + 1}, {place_name(step_at(time)).lower_ascii()}"
+}
+
 pub type Period = Int where 2 <= it <= 4
 
 // A fish that comes only on one lap in `period`, which gives the clam time to forget it.
