@@ -71,6 +71,12 @@
   opacity: 1;
 }
 
+.cell:focus-visible {
+  z-index: 1;
+  outline: 2px solid white;
+  outline-offset: 0;
+}
+
 /* A stronger reaction is taller too, so it doesn't take color to tell them apart. */
 .sign {
   width: 70%;

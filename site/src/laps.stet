@@ -1,14 +1,48 @@
 // The chart under the strip, which has a row for each of the laps ahead.
+import browser
+import extra/data_table/cells
 import ./chart { laps_shown }
 import ./gauge { summary }
 import ./lookahead
 import ./player
-import ./tune { Time, bar_count, beats_per_bar, lap_at, moment_name, step_count }
+import ./tune {
+  Time, bar_count, beats_per_bar, lap_at, moment_name, next_arrival, step_at, step_count,
+}
 
 live first_lap = lap_at(player.now)
 
+var last_focused: Time = 0
+
+// The one cell that the Tab key stops at. Once its lap is out of the chart, it's that beat's next.
+live cursor: Time = if @first_lap <= lap_at(@last_focused) < @first_lap + laps_shown {
+  @last_focused
+} else {
+  next_arrival(step_at(@last_focused), player.now)
+}
+
+fn move_cursor(event: KeyEvent) {
+  move = cells.move_for(event.key, event.ctrl or event.meta, false) else return
+  event.prevent_default()
+  here = cells.Cell { line: lap_at(@cursor) - @first_lap, column: step_at(@cursor) }
+  there = here.after(move, cells.Cell { line: laps_shown - 1, column: step_count - 1 }, laps_shown)
+  Window.focus("cell-{(@first_lap + there.line) * step_count + there.column}")
+}
+
+// The chart is left with the focus when the lap that had it goes. The player may have scrolled
+// away by then, and mustn't be pulled back on every lap.
+fn pass_focus_on() {
+  if document.get_element_by_id("cell-{@cursor}") is some(cell) { cell.focus(prevent_scroll: true) }
+}
+
 pub view LapsAhead() {
-  <div class="chart" role="group" aria-label="The next twelve laps">
+  <div
+    class="chart"
+    role="group"
+    aria-label="The next twelve laps"
+    tabindex="-1"
+    on.focus={pass_focus_on()}
+    on.keydown={move_cursor(event)}
+  >
     <div class="headings" aria-hidden="true">
       <div class="figures"><span>"Lap"</span><span>"Snaps"</span><span>"Asleep"</span></div>
       for bar in 0..bar_count { <span class="bar-name">"Bar {bar + 1}"</span> }
@@ -37,6 +71,7 @@ view CellButton(time: Time) {
   live name = "{moment_name(time)}: {@cell.map(cell => summary(cell.hearing)) else "played"}"
   live is_visit = @cell?.is_visit == true
   live is_asleep = @cell?.leaves_it_asleep() == true
+  live is_cursor = @cursor == time
 
   <button
     id="cell-{time}"
@@ -48,6 +83,8 @@ view CellButton(time: Time) {
     aria-description={description(@is_visit, @is_asleep)}
     aria-disabled={@cell is none}
     data-tip={if @cell is none { none } else { some(@name) }}
+    tabindex={if @is_cursor { 0 } else { -1 }}
+    on.focus={@last_focused = time}
   >
     if @cell is some(cell) { <span class="sign is-{cell.hearing.reaction.name}"></span> }
     if @is_visit { <span class="lamp"></span> }

@@ -82,6 +82,57 @@ test "the chart follows an edit, the scale, the threshold, Undo and a new clam" 
   expect tab.name_of(css("#cell-0")) == "Lap 1, bar 1, beat 1: E♭, surprise 13.0, a flinch"
 }
 
+test "the chart is one Tab stop, and the arrow keys move within it" {
+  tab = open_chart(:lagoon)
+  tab.press_in("Mark bar 1, beat 1", "tab")
+  expect tab.is_focused(css("#cell-0"))
+  for (key, time) in [
+    ("up", 0), ("left", 0), ("down", 32), ("right", 33), ("down", 65), ("left", 64), ("up", 32),
+    ("end", 63), ("right", 63), ("ctrl+end", 383), ("down", 383),
+  ] {
+    tab.press(key)
+    expect tab.is_focused(css("#cell-{time}")) and tab.count(css(`.chart [tabindex="0"]`)) == 1
+  }
+
+  tab.press("tab")
+  expect tab.is_focused("Threshold")
+  tab.press("shift+tab")
+  expect tab.is_focused(css("#cell-383"))
+  tab.press("shift+tab")
+  expect tab.is_focused("Mark bar 1, beat 1")
+}
+
+test "the focus stays in the chart when its lap goes by, and Space plays and pauses there" {
+  set_time_limit(120s)
+  tab = open_chart(:lagoon)
+  tab.press_in(css("#cell-5"), "space")
+  wait(250ms * 34)
+  expect tab.is_focused(css("#cell-37"))
+  tab.press("down")
+  tab.press("space")
+  expect tab.is_focused(css("#cell-69")) and tab.is_visible(role(:button, "Play"))
+}
+
+test "a lap that goes by with the focus doesn't scroll the page back to the chart" {
+  set_time_limit(120s)
+  tab = open_chart(:lagoon)
+  tab.resize(390, 600)
+  play_beats(tab, 30)
+  tab.press_in(css("#cell-31"), "space")
+  tab.scroll_by(css("#cell-31"), 0.0, 2000.0)
+  wait(2s)
+  expect tab.is_focused(css("#cell-63")) and tab.bounding_box(css("#cell-63")).y < 0.0
+}
+
+test "a new clam brings the Tab stop back into the chart" {
+  tab = open_chart(:lagoon)
+  play_beats(tab, 32)
+  tab.focus(css("#cell-415"))
+  tab.click("Start over with a new clam")
+  tab.press_in("Mark bar 1, beat 1", "tab")
+  expect tab.is_focused(css("#cell-31"))
+}
+
 test "on a laptop the whole chart is in view with the water, and lined up with it" {
   set_time_limit(120s)
   (width, height) = each((1280, 600), (1440, 790))
