@@ -1,16 +1,17 @@
-// The panel that opens up a prediction: the marked beat's, or else the one at the playhead.
+// The panel that opens up a prediction: the picked cell's, the marked beat's or the playhead's.
 import extra/data_table
 import widgets/tabs
 import ./clam { Hearing }
 import ./editor
 import ./gauge { summary }
+import ./lookahead
 import ./memory { Count }
 import ./notes { Note }
 import ./plan
 import ./player
 import ./prediction { Prediction, points_after_one, points_after_two }
 import ./tally { Tally, in_wholes, tallies }
-import ./tune { place_name, step_at }
+import ./tune { moment_name, place_name, step_at }
 
 table Occasion | at_mark: Str | at_playhead: Str {
   last         | "Last time"  | "Just heard"
@@ -33,25 +34,31 @@ pub view Counts() {
   }
 
   <section class="panel counts" aria-label="The clam's counts">
-    <header>
-      <h2>"What it expects"</h2>
-      <tabs.Tabs
-        id="occasion"
-        aria-label="Which prediction"
-        items={Occasion.all}
-        selected={@occasion}
-        disabled={if @last is none { [0] } else { [] }}
-        on.select={if plan.marked is none { @at_playhead = value } else { @at_mark = value }}
-      >
-        view label(item) {
-          if plan.marked is none { {item.at_playhead} } else { {item.at_mark} }
-        }
-      </tabs.Tabs>
-    </header>
-    <tabs.Panel id="occasion">
-      <p class="subject">"{place_name(@step)}: {summary(@hearing)}"</p>
-      <Workings hearing={@hearing}/>
-    </tabs.Panel>
+    if lookahead.picked is some(time) and lookahead.chart.at(time) is some(cell) {
+      <header><h2>"What it expects"</h2></header>
+      <p class="subject">"{moment_name(time)}: {summary(cell.hearing)}"</p>
+      <Workings hearing={cell.hearing}/>
+    } else {
+      <header>
+        <h2>"What it expects"</h2>
+        <tabs.Tabs
+          id="occasion"
+          aria-label="Which prediction"
+          items={Occasion.all}
+          selected={@occasion}
+          disabled={if @last is none { [0] } else { [] }}
+          on.select={if plan.marked is none { @at_playhead = value } else { @at_mark = value }}
+        >
+          view label(item) {
+            if plan.marked is none { {item.at_playhead} } else { {item.at_mark} }
+          }
+        </tabs.Tabs>
+      </header>
+      <tabs.Panel id="occasion">
+        <p class="subject">"{place_name(@step)}: {summary(@hearing)}"</p>
+        <Workings hearing={@hearing}/>
+      </tabs.Panel>
+    }
   </section>
 }
 

@@ -1,14 +1,8 @@
-import test_tabs { BrowserTab, css, open_tab, role }
-import ./helpers { QuietSpeaker, open_with, play_beats }
+import test_tabs { css, open_tab, role }
+import ./helpers { QuietSpeaker, count_rows, open_with, play_beats, subject }
 import ./speaker { Speaker }
 
 with test_tabs, Speaker = QuietSpeaker {}
-
-fn rows(tab: BrowserTab) -> List<Text> {
-  tab.texts(css(".counts tbody td")).chunks(6).list().map(cells => cells.join(" | "))
-}
-
-fn subject(tab: BrowserTab) -> Text { tab.texts(css(".subject")).join("") }
 
 // By the ninth beat, the strengths of C E G D E A C E run from 121 to 128. There are 13 + 996/128
 // points before the lead-in is counted, then 10 × (123 + 126)/128, and then 100 × 123/128.
@@ -30,21 +24,21 @@ test "a marked beat's counts can be read before it's played, and are the same af
   tab.click("Mark bar 3, beat 1")
   expect subject(tab) == "Bar 3, beat 1: A, surprise 11.6, a flinch"
   expect tab.texts(css(".counts th"))[1..4] == ["After C E", "After E", "Anywhere"]
-  expect rows(tab) == ninth_beat
+  expect count_rows(tab) == ninth_beat
   expect tab.texts(css(".footnote b")) == ["136.3"] and tab.texts(css(".played")) == ["A"]
 
   play_beats(tab, 12)
-  expect rows(tab) != ninth_beat
+  expect count_rows(tab) != ninth_beat
   tab.click(role(:tab, "Last time"))
-  expect rows(tab) == ninth_beat
+  expect count_rows(tab) == ninth_beat
 }
 
 test "with no mark, the counts follow the playhead" {
   tab = open_with(eight_notes)
   expect subject(tab) == "Bar 1, beat 1: C, surprise 13.0, a flinch"
-  expect rows(tab)[7] == "C | 0 | 0 | 0 | 1.0 | 7.7%"
+  expect count_rows(tab)[7] == "C | 0 | 0 | 0 | 1.0 | 7.7%"
   play_beats(tab, 9)
-  expect rows(tab) == ninth_beat
+  expect count_rows(tab) == ninth_beat
   tab.click(role(:tab, "Up next"))
   expect subject(tab) == "Bar 3, beat 2: a rest"
   expect tab.texts(css(".counts th"))[1] == "After E A"

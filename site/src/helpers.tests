@@ -62,6 +62,13 @@ pub fn play_beats(tab: BrowserTab, beats: Int) {
 // The clam's mood, and what it made of the last beat.
 pub fn caption(tab: BrowserTab) -> List<Text> { tab.texts(css(".mood > *")) }
 
+pub fn count_rows(tab: BrowserTab) -> List<Text> {
+  tab.texts(css(".counts tbody td")).chunks(6).list().map(cells => cells.join(" | "))
+}
+
+// Which beat the counts are for.
+pub fn subject(tab: BrowserTab) -> Text { tab.texts(css(".subject")).join("") }
+
 pub data QuietSpeaker {}
 
 pub QuietSpeaker is Speaker {

@@ -71,10 +71,16 @@
   opacity: 1;
 }
 
+.cell[aria-pressed="true"] {
+  z-index: 1;
+  border-radius: 3px;
+  box-shadow: 0 0 0 2px white;
+}
+
 .cell:focus-visible {
   z-index: 1;
-  outline: 2px solid white;
-  outline-offset: 0;
+  outline: 2px dashed white;
+  outline-offset: 2px;
 }
 
 /* A stronger reaction is taller too, so it doesn't take color to tell them apart. */

@@ -72,6 +72,7 @@ view CellButton(time: Time) {
   live is_visit = @cell?.is_visit == true
   live is_asleep = @cell?.leaves_it_asleep() == true
   live is_cursor = @cursor == time
+  live is_picked = lookahead.picked == time
 
   <button
     id="cell-{time}"
@@ -81,10 +82,12 @@ view CellButton(time: Time) {
     class.asleep={@is_asleep}
     aria-label={@name}
     aria-description={description(@is_visit, @is_asleep)}
+    aria-pressed={@is_picked}
     aria-disabled={@cell is none}
     data-tip={if @cell is none { none } else { some(@name) }}
     tabindex={if @is_cursor { 0 } else { -1 }}
     on.focus={@last_focused = time}
+    on.click={lookahead.toggle_pick(time)}
   >
     if @cell is some(cell) { <span class="sign is-{cell.hearing.reaction.name}"></span> }
     if @is_visit { <span class="lamp"></span> }

@@ -2,6 +2,7 @@
 import ./clam { Clam, Hearing }
 import ./dares { Judge }
 import ./editor
+import ./lookahead
 import ./pearls
 import ./performance { Performance }
 import ./piece { Piece }
@@ -56,6 +57,7 @@ pub fn start_over() {
   @judge = Judge()
   @past = Map()
   @last_snap = none
+  lookahead.drop_pick()
 }
 
 // A piece's tricks are timed for a clam that hears it from the start.
