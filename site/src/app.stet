@@ -17,12 +17,13 @@ import ./seabed { Seabed }
 import ./speaker { Speaker, WebAudio }
 import ./stage { Stage }
 import ./toolbar { Toolbar }
+import ./trial
 
 with Speaker = WebAudio {}
 
 // Anywhere on the page, a note is learned only by playing a beat of the loop, or by the copy that a
-// rehearsal throws away. Only the loop's clock and "Play one beat" play one.
-claim never uses memory.Memory.after except [player.play_beat, performance.Performance.rehearse]
+// rehearsal or a trial throws away. Only the loop's clock and "Play one beat" play one.
+claim never uses memory.Memory.after except [player.play_beat, performance.Performance.rehearse, trial.trial_at]
 claim never uses player.play_beat except [player.keep_time, player.step_once]
 claim never uses player.step_once except [toolbar.Transport, commands.press]
 

@@ -3,6 +3,7 @@ import ./editor
 import ./lookahead
 import ./performance { Suggestion }
 import ./player
+import ./trial { Prospect }
 import ./tune { Period, Step }
 
 pub var marked: Step? = none
@@ -12,6 +13,16 @@ pub live suggestion: Suggestion? = @marked.map(step => player.forecast.suggest(s
 pub fn mark(step: Step?) {
   if step != @marked { lookahead.drop_pick() }
   @marked = step
+}
+
+// How the suggestion would do, if it were added for one lap in `period`, or for every lap.
+pub fn prospect(period: Period?) -> Prospect? {
+  trial.prospect(player.so_far, editor.tune, editor.current.threshold, try @suggestion, period)
+}
+
+pub fn is_added(period: Period?) -> Bool {
+  @suggestion is some(offered)
+    and editor.tune.planted(offered.time, offered.degree, period) == editor.tune
 }
 
 pub fn accept(period: Period?) {

@@ -39,7 +39,21 @@ li::marker, b { color: var(--sun) }
   font-weight: 700;
 }
 
-.accept:hover { background: #ff9b8b }
+.accept:hover:enabled { background: #ff9b8b }
+
+.prospects {
+  display: grid;
+  grid-template-columns: repeat(auto-fit, minmax(178px, 1fr));
+  gap: 0 0.3rem;
+  margin: 0;
+  padding: 0;
+  color: var(--mist);
+  font-size: 11.5px;
+  font-variant-numeric: tabular-nums;
+  list-style: none;
+}
+
+.chosen { color: var(--sun) }
 
 .outlook { color: var(--mist) }
 

@@ -23,7 +23,10 @@ var habit = Habit.always
 pub view Planner() {
   <section class="panel planner" aria-label="Plan a snap" tabindex="-1">
     if plan.suggestion is some(suggestion) {
-      <Offer suggestion={suggestion}/>
+      <Offer suggestion={suggestion} is_added={plan.is_added(@habit.period)}/>
+      <ul class="prospects" aria-label="Will the trick last?">
+        for choice in Habit.all { <ProspectLine choice={choice}/> }
+      </ul>
     } else {
       <Invitation/>
     }
@@ -55,7 +58,7 @@ view Invitation() {
   </ol>
 }
 
-view Offer(suggestion: Suggestion) {
+view Offer(suggestion: Suggestion, is_added: Bool) {
   // preview.stet's claims cover the preview itself. These cover the button that starts it, which
   // reaches the real clam only by reading the forecast and the suggestion.
   claim never uses player.performance except [player.forecast]
@@ -95,11 +98,19 @@ view Offer(suggestion: Suggestion) {
     <button on.click={preview.play(audition(player.forecast, @step))}>
       <Icon name={icons.headphones}/>"Preview"
     </button>
-    <button class="accept" on.click={plan.accept(@habit.period)}>
-      "Add {suggestion.note.label}"
+    <button class="accept" disabled={is_added} on.click={plan.accept(@habit.period)}>
+      if is_added { "Added" } else { "Add {suggestion.note.label}" }
     </button>
   </div>
   <p class="outlook">"Next time, as it stands: {summary(player.forecast.at(@step))}."</p>
+}
+
+view ProspectLine(choice: Habit) {
+  prospect = plan.prospect(choice.period) else return
+
+  <li class.chosen={choice == @habit}>
+    "{choice.label}: snaps on {prospect.snaps} of {prospect.visits} visits"
+  </li>
 }
 
 fn verdict(suggestion: Suggestion) -> Text {

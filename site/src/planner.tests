@@ -1,9 +1,10 @@
 import test_tabs { BrowserTab, css, role, wait }
 import ./helpers {
-  QuietSpeaker, caption, fish_count, has_fish, open_tune, open_with, play_beats, plucked, riff,
+  QuietSpeaker, caption, fish_count, has_fish, open_chart, open_tune, open_with, play_beats,
+  plucked, riff, snaps_charted,
 }
 import ./notes { Note }
-import ./songs
+import ./songs { Song }
 import ./speaker { Speaker }
 import ./tune { Tune }
 
@@ -23,7 +24,7 @@ test "a marked beat gets the least expected note, which snaps the clam as promis
   expect tab.count(css("#spot-5-7 .ghost-fish")) == 1 and fish_count(tab) == 6
 
   tab.click("Add C′")
-  tab.click("Add C′")
+  expect tab.is_disabled("Added")
   expect has_fish(tab, "Bar 2, beat 2: C′") and fish_count(tab) == 6
   expect offer(tab)[2] == "Next time, as it stands: C′, surprise 126.3, a snap."
   play_beats(tab, 6)
@@ -112,6 +113,58 @@ test "a note that's added for every lap, and then as a lantern fish, skips laps"
   expect has_fish(tab, "Bar 1, beat 1: C′, one lap in 2") and fish_count(tab) == 1
   play_beats(tab, 33)
   expect plucked() == [:high_c] and caption(tab)[1] == "A rest."
+}
+
+test "the panel says how often each choice would snap, with the chart hidden" {
+  set_time_limit(120s)
+  (beats, surprise, laps_left) = each((64, "345.8", 12), (90, "410.8", 11))
+  tab = open_tune(Song.lagoon.piece().tune)
+  play_beats(tab, beats)
+  tab.click("Mark bar 7, beat 1")
+  expect offer(tab)[..2] == ["It least expects B.", "Surprise {surprise}, so it would snap."]
+  expect tab.texts(css(".prospects li")) == [
+    "Every lap: snaps on 1 of {laps_left} visits",
+    "1 lap in 2: snaps on 1 of 6 visits",
+    "1 lap in 3: snaps on 1 of 4 visits",
+    "1 lap in 4: snaps on 3 of 3 visits",
+  ]
+}
+
+test "a suggestion that's been added can't be added again, but for another choice of laps" {
+  set_time_limit(120s)
+  tab = open_chart(:lagoon)
+  play_beats(tab, 64)
+  tab.click("Mark bar 7, beat 1")
+  tab.type("How often it swims", "1 lap in 2")
+  tab.click("Add B")
+  expect tab.is_disabled("Added")
+  expect snaps_charted(tab) == ["Lap 3, bar 7, beat 1: B, surprise 345.8, a snap"]
+  expect tab.name_of(css("#cell-152")) == "Lap 5, bar 7, beat 1: B, surprise 7.3"
+  tab.type("How often it swims", "1 lap in 4")
+  expect tab.is_enabled("Add B")
+}
+
+test "the same fish on the other laps can still be added" {
+  var tune = Tune { beats: songs.bars(riff) }
+  tune.plant(32, 7, 2)
+  tab = open_tune(tune)
+  tab.click("Mark bar 1, beat 1")
+  tab.type("How often it swims", "1 lap in 2")
+  expect tab.is_enabled("Add C′")
+}
+
+test "the keys still work once Add has disabled itself" {
+  set_time_limit(120s)
+  tab = open_with(riff)
+
+  // This is for Chromium, since browsers have their own ways with a button that's disabled.
+  expect not tab.overflows_horizontally(css("html"))
+  tab.click("Mark bar 1, beat 1")
+  tab.press_in("Add C′", "enter")
+  tab.press("space")
+  expect tab.is_visible("Pause")
+  tab.press("ctrl+z")
+  expect has_fish(tab, "Bar 1, beat 1: C")
 }
 
 test "the mark is moved by the arrow keys, and removed by a second click or its button" {

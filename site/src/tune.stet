@@ -138,6 +138,13 @@ pub fn Tune.plant(edit self, time: Time, degree: Degree, period: Period?) {
   }
 }
 
+// The tune as `plant` would leave it.
+pub fn Tune.planted(self, time: Time, degree: Degree, period: Period?) -> Tune {
+  var changed = copy self
+  changed.plant(time, degree, period)
+  changed
+}
+
 // Visitors stay where they are, since a trick that's in every bar is no trick.
 pub fn Tune.copy_bar(edit self, from: Bar, to: Bar) {
   for beat in 0..beats_per_bar {

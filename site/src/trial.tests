@@ -1,0 +1,30 @@
+import ./chart { after_beats }
+import ./songs { Song }
+import ./tune { Step, lap_at }
+
+test "a suggestion's snaps and visits are what playing on gives, once it's added" (
+  song: Song,
+  age: u8,
+  mark: Step,
+  period: Period?,
+) {
+  var tune = song.piece().tune
+  var performance = after_beats(age, tune)
+  offer = performance.forecast(tune, 16).suggest(mark)
+  promised = prospect(performance, tune, 16, offer, period)
+
+  tune.plant(offer.time, offer.degree, period)
+  var seen = Prospect {}, next_visit = offer.time
+  while lap_at(performance.now) < lap_at(age) + 12 {
+    (hearing, later) = performance.next(tune, 16)
+    if performance.now == next_visit {
+      seen.visits += 1
+      seen.snaps += Int(hearing.reaction == :snap)
+      next_visit += 32 * (period else 1)
+    }
+
+    performance = later
+  }
+
+  expect promised == seen
+}
