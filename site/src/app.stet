@@ -5,6 +5,7 @@ import ./commands
 import ./counts { Counts }
 import ./editor
 import ./gauge { Legend }
+import ./lanterns { Lanterns }
 import ./laps { ChartKeys }
 import ./lookahead
 import ./memory
@@ -40,6 +41,7 @@ view Page() {
     <Score/>
     <Seabed>
       <Legend>if lookahead.is_shown { <ChartKeys/> }</Legend>
+      if lookahead.picked is some(time) { <Lanterns key={time} time={time}/> }
       <div class="side-panels"><Planner/><Pearls/></div>
       <Stage/>
       <Counts/>

@@ -1,6 +1,7 @@
 // The strip under the water, which shows how surprising each beat is, and is where one is marked.
-import ./clam { Hearing }
+import ./clam { Hearing, Reaction }
 import ./editor
+import ./notes { Note }
 import ./plan
 import ./player
 import ./prediction { Surprise }
@@ -19,13 +20,17 @@ expect [10, 160, 2560, 99999].map(tenths => height_of(Surprise { tenths }))
 
 pub fn summary(hearing: Hearing) -> Text {
   note = hearing.sound else return "a rest"
-  ending = match hearing.reaction {
+  note_summary(note, hearing.prediction.surprise(note), hearing.reaction)
+}
+
+pub fn note_summary(note: Note, surprise: Surprise, reaction: Reaction) -> Text {
+  ending = match reaction {
     :snap => ", a snap"
     :flinch => ", a flinch"
     else => ""
   }
 
-  "{note.label}, surprise {hearing.prediction.surprise(note).text()}{ending}"
+  "{note.label}, surprise {surprise.text()}{ending}"
 }
 
 fn move_mark(from: Step, event: KeyEvent) {

@@ -1,8 +1,10 @@
 // Whether the chart of the laps ahead is shown, what's in it, and which of its cells is picked.
 import ./chart { Chart }
 import ./editor
+import ./notes { Degree }
 import ./player
-import ./tune { Time }
+import ./trial { Trial }
+import ./tune { Period, Time, step_at }
 
 pub var is_shown = false
 
@@ -27,3 +29,18 @@ pub fn toggle_pick(time: Time) {
 }
 
 pub fn drop_pick() { @last_picked = none }
+
+// What `place_lantern` would make of the picked cell.
+pub fn try_lantern(degree: Degree, period: Period) -> Trial? {
+  trial.lantern(player.so_far, editor.tune, editor.current.threshold, try @picked, degree, period)
+}
+
+pub fn place_lantern(degree: Degree, period: Period) {
+  time = @picked else return
+  editor.change(it => it.plant(time, degree, period))
+}
+
+pub fn remove_lantern() {
+  time = @picked else return
+  editor.change(it => it.remove_visitor(step_at(time)))
+}

@@ -38,6 +38,22 @@ fn trial_at(start: Performance, tune: Tune, threshold: Threshold, time: Time) ->
   Trial { note, surprise, reaction: reaction_to(surprise, threshold) }
 }
 
+// How the clam would take a lantern fish at `time`, once it's placed there.
+pub fn lantern(
+  start: Performance,
+  tune: Tune,
+  threshold: Threshold,
+  time: Time,
+  degree: Degree,
+  period: Period,
+) -> Trial {
+  require time >= start.now
+  claim result.note == tune.scale.notes()[degree]
+  claim comes_true(result, start, tune.planted(time, degree, period), threshold, time)
+
+  trial_at(start, tune.planted(time, degree, period), threshold, time)
+}
+
 // How a fish would do on its visits to come in the chart's laps.
 pub data Prospect { snaps: Int = 0, visits: Int = 0 }
 

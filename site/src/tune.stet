@@ -115,6 +115,13 @@ pub fn Tune.remove_fish(edit self, step: Step, degree: Degree) {
   }
 }
 
+pub fn Tune.remove_visitor(edit self, step: Step) {
+  claim @beats[step] == Beat { fish: old @beats[step].fish } and @scale == old @scale
+  claim every other in 0..step_count { other == step or @beats[other] == old @beats[other] }
+
+  @beats[step].visitor = none
+}
+
 // Makes a note sound at `time`, and again every `period` laps, or on every lap if that's none.
 pub fn Tune.plant(edit self, time: Time, degree: Degree, period: Period?) {
   claim @sound_at(time) == some(@scale.note(degree)) and @scale == old @scale

@@ -1,0 +1,47 @@
+// The panel that offers each note of the scale as a lantern fish for the picked cell.
+import icons { Icon }
+import ./editor
+import ./gauge { note_summary }
+import ./lookahead
+import ./notes { Degree, degree_count }
+import ./tune { Period, Time, moment_name, step_at }
+
+const periods: List<Period> = [2, 3, 4]
+
+pub view Lanterns(time: Time) {
+  var period: Period = 4
+
+  <section class="panel lanterns" aria-label="Place a lantern fish" tabindex="-1">
+    <h2>"A lantern fish for {moment_name(time).lower_ascii()}"</h2>
+    <div class="segmented" role="group" aria-label="How often it visits">
+      for laps in periods {
+        <button class="small" aria-pressed={laps == @period} on.click={@period = laps}>
+          "1 lap in {laps}"
+        </button>
+      }
+    </div>
+    <div class="notes">
+      for degree in 0..degree_count { <NoteButton degree={degree} period={@period}/> }
+    </div>
+    if editor.tune.beats[step_at(time)].visitor is not none {
+      <button class="remove small" on.click={lookahead.remove_lantern()}>
+        <Icon name={icons.x}/>"Remove lantern fish"
+      </button>
+    }
+  </section>
+}
+
+view NoteButton(degree: Degree, period: Period) {
+  trial = lookahead.try_lantern(degree, period) else return
+
+  <button
+    class="note is-{trial.reaction.name}"
+    aria-label="Place {note_summary(trial.note, trial.surprise, trial.reaction)}"
+    on.click={lookahead.place_lantern(degree, period)}
+  >
+    <span><b>{trial.note.label}</b>" {trial.surprise.text()} "</span>
+    <small>
+      if trial.reaction is :snap | :flinch { {trial.reaction.name} } else { "calm" }
+    </small>
+  </button>
+}
