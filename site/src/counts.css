@@ -21,6 +21,8 @@
 }
 
 .tallies {
+  margin-inline: 0;
+  padding-inline: 0;
   border: none;
   border-radius: 0;
   background: none;
@@ -29,7 +31,7 @@
 /* The columns keep their widths, so that the figures don't jump about as the loop plays. */
 .tallies :global(table) {
   width: 100%;
-  min-width: 330px;
+  min-width: 0;
   table-layout: fixed;
   font-size: 12px;
 }
@@ -41,12 +43,17 @@
   border-color: rgb(255 255 255 / 0.08);
   background: none;
   font-size: 12px;
+
+  /* A count that's too long for its column takes two lines, and is never cut short. */
+  line-height: 1.15;
+  white-space: normal;
 }
 
 .tallies :global(th) { color: var(--mist) }
-.tallies :global(th:nth-child(1)) { width: 9% }
-.tallies :global(th:nth-child(2)) { width: 21% }
-.tallies :global(th:nth-child(5)) { width: 13% }
+.tallies :global(th:nth-child(1)) { width: 32px }
+.tallies :global(th:nth-child(4)) { width: 21% }
+.tallies :global(th:nth-child(5)) { width: 46px }
+.tallies :global(th:nth-child(6)) { width: 66px }
 
 .tallies :global(th button) {
   min-height: 0;
@@ -71,4 +78,16 @@ small, .footnote {
   font-size: 11px;
 }
 
+small { white-space: nowrap }
+
 .footnote { line-height: 1.35 }
+
+@media (width < 400px) {
+  .counts { padding-inline: 0.5rem }
+
+  .tallies :global(:is(th, td)) { padding: 0 2px }
+  .tallies :global(th) { font-size: 11px }
+  .tallies :global(th:nth-child(1)) { width: 28px }
+  .tallies :global(th:nth-child(5)) { width: 42px }
+  .tallies :global(th:nth-child(6)) { width: 60px }
+}

@@ -110,7 +110,7 @@ view Faded(count: Count) {
   if count.times == 0 {
     <small>"0"</small>
   } else {
-    {in_wholes(count.strength, 2)}
-    <small>" of {count.times}"</small>
+    "{in_wholes(count.strength, 2)} "
+    <small>"of {count.times}"</small>
   }
 }

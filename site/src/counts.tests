@@ -52,3 +52,21 @@ test "a heading that lacks its notes says how many it's about" {
   tab.click(role(:tab, "Up next"))
   expect tab.texts(css(".counts th"))[1..3] == [two, one]
 }
+
+// One note on every beat makes the largest counts that there can be.
+test "every figure and heading of the counts can be read on a phone" {
+  set_time_limit(120s)
+  (bars, scale) =
+    each(("1356 5.3. 1356 865. 1356 5.32 3532 1.5.", "Major"), ("6".repeat(32), "Minor"))
+  tab = open_with(bars)
+  tab.type("Scale", scale)
+  tab.click("Laps ahead")
+  tab.click(css("#cell-200"))
+  if each(false, true) { tab.click(css(".counts th button")) }
+  for width in [320, 360, 390, 1280] {
+    tab.resize(width, 800)
+    expect not tab.overflows_horizontally(css(".counts, .counts :is(div, th, td, button, .chance)"))
+    (panel, table) = (tab.bounding_box(css(".counts")), tab.bounding_box(css(".counts table")))
+    expect table.x + table.width <= panel.x + panel.width
+  }
+}
