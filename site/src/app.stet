@@ -24,7 +24,12 @@ with Speaker = WebAudio {}
 
 // Anywhere on the page, a note is learned only by playing a beat of the loop, or by the copy that a
 // rehearsal or a trial throws away. Only the loop's clock and "Play one beat" play one.
-claim never uses memory.Memory.after except [player.play_beat, performance.Performance.rehearse, trial.trial_at]
+claim never uses memory.Memory.after except [
+  player.play_beat,
+  performance.Performance.rehearse,
+  trial.trial_at,
+]
+
 claim never uses player.play_beat except [player.keep_time, player.step_once]
 claim never uses player.step_once except [toolbar.Transport, commands.press]
 
@@ -40,7 +45,9 @@ view Page() {
     <Toolbar/>
     <Score/>
     <Seabed>
-      <Legend>if lookahead.is_shown { <ChartKeys/> }</Legend>
+      <Legend>
+        if lookahead.is_shown { <ChartKeys/> }
+      </Legend>
       if lookahead.picked is some(time) { <Lanterns key={time} time={time}/> }
       <div class="side-panels"><Planner/><Pearls/></div>
       <Stage/>

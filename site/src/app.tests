@@ -17,3 +17,13 @@ test "random clicks and keys never break the page" with Speaker = QuietSpeaker {
   tab.click("Play")
   tab.run_random_steps(80)
 }
+
+test "random clicks and keys never break the chart" with Speaker = QuietSpeaker {} {
+  set_time_limit(120s)
+  tab = open_tab("/")
+  tab.click("Mark bar 2, beat 1")
+  tab.click("Laps ahead")
+  tab.click("Lap 4, bar 7, beat 1: E, surprise 2.3")
+  tab.click("Play")
+  tab.run_random_steps(40)
+}

@@ -31,7 +31,9 @@ pub fn snaps_charted(tab: BrowserTab) -> List<Text> {
   var names = List<Text>()
   for lap in tab.texts(css(".lap-number")).filter_map(number => number.to_int()) {
     for time in (lap - 1) * 32..lap * 32 {
-      if tab.count(css("#cell-{time} .is-snap")) > 0 { names.push(tab.name_of(css("#cell-{time}"))) }
+      if tab.count(css("#cell-{time} .is-snap")) > 0 {
+        names.push(tab.name_of(css("#cell-{time}")))
+      }
     }
   }
 

@@ -4,11 +4,26 @@ import ./editor
 import ./gauge { note_summary }
 import ./lookahead
 import ./notes { Degree, degree_count }
+import ./speaker
 import ./tune { Period, Time, moment_name, step_at }
+import ./player
+import ./pearls
 
 const periods: List<Period> = [2, 3, 4]
 
 pub view Lanterns(time: Time) {
+  // Comparing and placing only read the clam, and are silent. Only a press on a note or on Remove
+  // changes the piece.
+  claim never uses player.performance except [player.now, player.so_far]
+  claim never uses player.toggle
+  claim never uses editor.saved except [
+    editor.current,
+    lookahead.place_lantern,
+    lookahead.remove_lantern,
+  ]
+  claim never uses speaker.Speaker
+  claim never uses pearls.hoard
+
   var period: Period = 4
 
   <section class="panel lanterns" aria-label="Place a lantern fish" tabindex="-1">

@@ -8,6 +8,9 @@ import ./player
 import ./tune {
   Time, bar_count, beats_per_bar, lap_at, moment_name, next_arrival, step_at, step_count,
 }
+import ./editor
+import ./speaker
+import ./pearls
 
 live first_lap = lap_at(player.now)
 
@@ -35,6 +38,14 @@ fn pass_focus_on() {
 }
 
 pub view LapsAhead() {
+  // Moving about the chart and picking in it only read the clam and the piece, and are silent. The
+  // exceptions are live values, which can't change anything.
+  claim never uses player.performance except [player.now, lookahead.chart]
+  claim never uses player.toggle except [lookahead.chart]
+  claim never uses editor.saved except [lookahead.chart]
+  claim never uses speaker.Speaker except [lookahead.chart]
+  claim never uses pearls.hoard except [lookahead.chart]
+
   <div
     class="chart"
     role="group"

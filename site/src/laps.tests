@@ -1,6 +1,5 @@
 import test_tabs { BrowserTab, css, open_tab, role, wait }
 import ./helpers { QuietSpeaker, lap_figures, open_chart, play_beats, snaps_charted }
-import ./songs { Song }
 import ./speaker { Speaker }
 
 with test_tabs, Speaker = QuietSpeaker {}

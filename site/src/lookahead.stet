@@ -2,7 +2,9 @@
 import ./chart { Chart }
 import ./editor
 import ./notes { Degree }
+import ./pearls
 import ./player
+import ./speaker
 import ./trial { Trial }
 import ./tune { Period, Time, step_at }
 
@@ -19,6 +21,12 @@ pub live picked: Time? = if @last_picked is some(time) and time >= player.now { 
 tested claim if @picked is some(time) { @is_shown and @chart.at(time) is not none }
 
 pub fn toggle() {
+  claim never uses player.performance
+  claim never uses player.toggle
+  claim never uses editor.saved
+  claim never uses speaker.Speaker
+  claim never uses pearls.hoard
+
   @is_shown = not @is_shown
   drop_pick()
 }

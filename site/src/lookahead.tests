@@ -1,5 +1,11 @@
-import test_tabs { BrowserTab, css, role }
-import ./helpers { QuietSpeaker, count_rows, open_chart, play_beats, subject }
+import random
+import test_tabs { BrowserTab, css, role, wait }
+import ./helpers {
+  QuietSpeaker, caption, count_rows, open_chart, play_beats, played, saved_piece, subject,
+}
+import ./notes { Note, Scale }
+import ./prediction { plain_points }
+import ./songs { Song }
 import ./speaker { Speaker }
 
 with test_tabs, Speaker = QuietSpeaker {}
@@ -94,4 +100,112 @@ test "a beat that has been played can't be picked, and doesn't disturb the pick"
   tab.press("enter")
   expect tab.is_focused("Lap 1, bar 1, beat 3: played") and tab.is_disabled(css("#cell-2"))
   expect tab.attribute(picked_cell, "id") == "cell-3"
+}
+
+test "looking ahead, picking and comparing are silent, and leave all else as it was" {
+  set_time_limit(120s)
+  tab = open_chart(:lagoon)
+  tab.click("Laps ahead")
+  play_beats(tab, 40)
+  tab.click("Mark bar 7, beat 1")
+  (sounds, panels, piece) = (played(), tab.texts(css(".side-panels")), saved_piece(tab))
+
+  tab.click("Laps ahead")
+  tab.click(css("#cell-256"))
+  press_all(tab, "1 lap in 2|1 lap in 3|1 lap in 4")
+  tab.click(css("#cell-40"))
+  wait(1s)
+  expect subject(tab) == "Lap 2, bar 3, beat 1: C, surprise 4.1"
+  expect played() == sounds and tab.texts(css(".side-panels")) == panels
+  expect saved_piece(tab) == piece and tab.is_disabled("Undo")
+
+  tab.click("Play one beat")
+  expect caption(tab)[1] == "Didn't mind C: surprise 4.1" and tab.count(picked_cell) == 0
+  expect subject(tab).starts_with("Bar 7, beat 1: E")
+}
+
+// The rest is a plain model of the chart and the offers. It keeps every beat that was played, and
+// each lantern fish as it was placed.
+data Lantern { note: Note, time: Int, period: Int }
+data Model { fish: List<Note?>, lanterns: Map<Int, Lantern> = Map(), heard: List<Note?> = [] }
+
+fn Model.sound(self, time: Int) -> Note? {
+  regular = @fish[time % 32]
+  lantern = @lanterns.get(time % 32) else return regular
+  if (time - lantern.time).abs() % (32 * lantern.period) == 0 { return lantern.note }
+  if regular == lantern.note { none } else { regular }
+}
+
+fn Model.play_until(edit self, time: Int) {
+  while @heard.size < time { @heard.push(@sound(@heard.size)) }
+}
+
+fn Model.outlook(take self, time: Int) -> Text {
+  @play_until(time)
+  note = @sound(time) else return "a rest"
+  total = Note.all.sum(other => plain_points(@heard, other))
+  tenths = (10 * total).ceil_div(plain_points(@heard, note))
+  ending = if tenths > 160 { ", a snap" } else if tenths > 80 { ", a flinch" } else { "" }
+  "{note.label}, surprise {(tenths / 10).with_commas()}.{tenths % 10}{ending}"
+}
+
+fn Model.placing(take self, lantern: Lantern) -> Model {
+  @lanterns[lantern.time % 32] = lantern
+  self
+}
+
+fn cell_name(model: Model, time: Int) -> Text {
+  "Lap {time / 32 + 1}, bar {time % 32 / 4 + 1}, beat {time % 4 + 1}: {model.outlook(time)}"
+}
+
+test "as fish are placed and removed between beats, the chart and the offers keep to a plain model" {
+  set_time_limit(120s)
+  var dice = random.new(each(0..3))
+  tab = open_chart(:lagoon)
+  var model = Model { fish: List.filled_by(32, step => Song.lagoon.piece().tune.sound_at(step)) }
+  for _ in 0..5 {
+    beats = 1 + dice.below(30)
+    play_beats(tab, beats)
+    model.play_until(model.heard.size + beats)
+    now = model.heard.size
+
+    // There are few beats to choose from, so that one fish often displaces another.
+    time = (now / 32 + 1 + dice.below(11)) * 32 + [0, 5, 31][dice.below(3)]
+    period = 2 + dice.below(3)
+    tab.click(cell_name(model, time))
+    tab.click("1 lap in {period}")
+    lanterns = Scale.major.notes().map(note => Lantern { note, time, period })
+    offers = lanterns.map(lantern => "Place {model.placing(lantern).outlook(time)}")
+    expect offers.all(offer => tab.is_visible(offer))
+
+    choice = dice.below(8)
+    tab.click(offers[choice])
+    model = model.placing(lanterns[choice])
+    if dice.below(4) == 0 {
+      tab.click("Remove lantern fish")
+      _ = model.lanterns.swap_remove(time % 32)
+    }
+
+    for later in now..(now / 32 + 12) * 32 {
+      if later % 32 is 0 | 1 | 5 | 31 {
+        expect tab.name_of(css("#cell-{later}")) == cell_name(model, later)
+      }
+    }
+
+    tab.click(picked_cell)
+  }
+}
+
+test "if nothing is changed, twelve laps go just as the chart said" {
+  set_time_limit(120s)
+  tab = open_chart(:ambush)
+  play_beats(tab, 45)
+  cells = List.filled_by(416 - 45, ahead => css("#cell-{45 + ahead}"))
+  said = cells.map(cell => (tab.name_of(cell), tab.attribute(cell, "class")?.contains("asleep")))
+  tab.click("Laps ahead")
+  for (name, is_asleep) in said {
+    tab.click("Play one beat")
+    expect name.cut(',').1 == " {subject(tab).replace("Bar", "bar")}"
+    expect is_asleep == (caption(tab)[0] == "Asleep")
+  }
 }
