@@ -14,6 +14,7 @@ live saved = storage.slot("clam.piece", Song.lagoon.piece(), on.outside_change: 
 
 pub live current: Piece = @saved.value
 pub live tune: Tune = @current.tune
+pub live threshold: Threshold = @current.threshold
 pub live can_undo = @history.can_undo()
 pub live can_redo = @history.can_redo()
 

@@ -10,7 +10,7 @@ import ./tune { Period, Time, step_at }
 
 pub var is_shown = false
 
-pub live chart = Chart(player.so_far, editor.tune, editor.current.threshold)
+pub live chart = Chart(player.so_far, editor.tune, editor.threshold)
 
 var last_picked: Time? = none
 
@@ -40,7 +40,7 @@ pub fn drop_pick() { @last_picked = none }
 
 // What `place_lantern` would make of the picked cell.
 pub fn try_lantern(degree: Degree, period: Period) -> Trial? {
-  trial.lantern(player.so_far, editor.tune, editor.current.threshold, try @picked, degree, period)
+  trial.lantern(player.so_far, editor.tune, editor.threshold, try @picked, degree, period)
 }
 
 pub fn place_lantern(degree: Degree, period: Period) {

@@ -17,7 +17,7 @@ pub fn mark(step: Step?) {
 
 // How the suggestion would do, if it were added for one lap in `period`, or for every lap.
 pub fn prospect(period: Period?) -> Prospect? {
-  trial.prospect(player.so_far, editor.tune, editor.current.threshold, try @suggestion, period)
+  trial.prospect(player.so_far, editor.tune, editor.threshold, try @suggestion, period)
 }
 
 pub fn is_added(period: Period?) -> Bool {
