@@ -73,6 +73,10 @@ test "the help opens and closes" {
   tab = open_with(riff)
   tab.click("Help")
   expect tab.is_visible(role(:dialog, "How the clam thinks")) and tab.is_visible("Play or pause")
+  for words in ["Laps ahead", "Will the trick last?", "Remove lantern fish", "Enter picks a cell"] {
+    expect tab.has_text(role(:dialog), words)
+  }
+
   tab.press("escape")
   expect not tab.is_visible("Play or pause")
 }

@@ -24,8 +24,35 @@ pub view HelpDialog(on.close) {
       "Each note fades away over {full_strength / step_count} laps. A trick that's played on every lap "
       "soon wears off, so add it as a lantern fish, which visits only on one lap in 2, 3 or 4."
     </p>
+    <h3>"Planning ahead"</h3>
+    <p>
+      <b>"“Laps ahead” charts the next twelve laps, "</b>
+      "as they'll go if you change nothing. A cell is a rest, calm, a flinch or a snap, and shows where "
+      "a lantern fish visits and where the clam sleeps. Each row counts its snaps and its beats asleep "
+      "that are still to come."
+    </p>
+    <p>
+      <b>"Will the trick last? "</b>
+      "A marked beat's panel says how many of the fish's visits in those laps would snap, for each "
+      "choice of how often it swims. Its button reads “Added” if adding would change nothing."
+    </p>
+    <p>
+      <b>"Pick a cell to see its counts, "</b>
+      "and the surprise that each note would have there as a lantern fish. Press a note to place it. "
+      "It comes on that lap, and every 2, 3 or 4 laps before and after, in place of the beat's lantern "
+      "fish. “Remove lantern fish” takes just that away, and each is one step for Undo. Placed fish "
+      "are saved and shared with the loop."
+    </p>
+    <p>
+      <b>"Looking teaches the clam nothing. "</b>
+      "The pick isn't saved. It goes when you pick it again, when its beat is played, when the mark "
+      "changes, when the chart is hidden, and with a new clam."
+    </p>
     <h3>"Keys"</h3>
-    <p>"In the water, the arrow keys move, and Enter adds or removes a fish."</p>
+    <p>
+      "In the water, the arrow keys move, and Enter adds or removes a fish. "
+      "In the chart, they move too, and Enter picks a cell."
+    </p>
     <shortcuts.Sheet commands={commands}/>
     <button class="primary" on.click={on.close()}>"Close"</button>
   </dialog.Dialog>
