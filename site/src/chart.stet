@@ -1,6 +1,6 @@
 // What every beat of the next twelve laps will bring, if nothing is changed.
 import ./clam { Hearing, Threshold }
-import ./performance { Performance, played_on }
+import ./performance { Performance, played_on, predictions_ignore_what_is_to_come, sound_alike }
 import ./tune { Time, Tune, lap_at, step_count }
 
 // Lantern fish come on one lap in 2, 3 or 4, so every piece repeats within this many.
@@ -34,7 +34,8 @@ pub fn Chart.new(performance: Performance, tune: Tune, threshold: Threshold) -> 
     if result.at(time) is some(cell) {
       played_on(performance, tune, threshold, time - now) is some(then)
         and cell.hearing == then.next(tune, threshold).0
-        and cell.leaves_it_asleep() == (then.next(tune, threshold).1.clam.mood() == :asleep)
+        and played_on(performance, tune, threshold, time - now + 1) is some(later)
+        and cell.leaves_it_asleep() == (later.clam.mood() == :asleep)
     }
   }
 
@@ -57,6 +58,24 @@ pub fn Chart.new(performance: Performance, tune: Tune, threshold: Threshold) -> 
 
 // This is none for a beat that has been played, or is past the horizon.
 pub fn Chart.at(self, time: Int) -> Cell? { @cells.get(time - @start) }
+
+// A cell's prediction owes nothing to its own note, or to any later one.
+pub proof fn cells_use_only_the_notes_before_them(
+  start: Performance,
+  tune: Tune,
+  other: Tune,
+  threshold: Threshold,
+  time: Time,
+) {
+  require sound_alike(tune, other, start.now, time)
+  claim if (Chart(start, tune, threshold), Chart(start, other, threshold)) returns (one, another) {
+    one.at(time)?.hearing.prediction == another.at(time)?.hearing.prediction
+  }
+
+  if start.now <= time < horizon(start.now) {
+    predictions_ignore_what_is_to_come(start, tune, other, threshold, time - start.now)
+  }
+}
 
 // What's still to come in one lap.
 pub data Totals { snaps: Int = 0, asleep: Int = 0 }

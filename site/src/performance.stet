@@ -37,6 +37,7 @@ pub fn Performance.rehearse(self, tune: Tune, threshold: Threshold, beats: Size)
   claim every ahead in 0..beats {
     played_on(self, tune, threshold, ahead) is some(then)
       and result[ahead] == then.next(tune, threshold).0
+      and played_on(self, tune, threshold, ahead + 1) is not none
   }
 
   var hearings = List<Hearing>(), rehearsal = copy self
@@ -46,6 +47,7 @@ pub fn Performance.rehearse(self, tune: Tune, threshold: Threshold, beats: Size)
     invariant every ahead in 0..done {
       played_on(self, tune, threshold, ahead) is some(then)
         and hearings[ahead] == then.next(tune, threshold).0
+        and played_on(self, tune, threshold, ahead + 1) is not none
     }
 
     (hearing, later) = rehearsal.next(tune, threshold)
@@ -111,7 +113,7 @@ pub fn Forecast.suggest(self, step: Step) -> Suggestion {
   }
 }
 
-spec fn sound_alike(tune: Tune, other: Tune, from: Int, until: Int) -> Bool {
+pub spec fn sound_alike(tune: Tune, other: Tune, from: Int, until: Int) -> Bool {
   every time: Time {
     if from <= time < until { tune.sound_at(time) == other.sound_at(time) }
   }

@@ -109,7 +109,7 @@ view ProspectLine(choice: Habit) {
   prospect = plan.prospect(choice.period) else return
 
   <li class.chosen={choice == @habit}>
-    "{choice.label}: snaps on {prospect.snaps} of {prospect.visits} visits"
+    "{choice.label}: snaps on {prospect.snaps()} of {prospect.visits.size} visits"
   </li>
 }
 

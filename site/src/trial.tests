@@ -14,17 +14,17 @@ test "a suggestion's snaps and visits are what playing on gives, once it's added
   promised = prospect(performance, tune, 16, offer, period)
 
   tune.plant(offer.time, offer.degree, period)
-  var seen = Prospect {}, next_visit = offer.time
+  var snaps = 0, visits = 0, next_visit = offer.time
   while lap_at(performance.now) < lap_at(age) + 12 {
     (hearing, later) = performance.next(tune, 16)
     if performance.now == next_visit {
-      seen.visits += 1
-      seen.snaps += Int(hearing.reaction == :snap)
+      visits += 1
+      snaps += Int(hearing.reaction == :snap)
       next_visit += 32 * (period else 1)
     }
 
     performance = later
   }
 
-  expect promised == seen
+  expect (promised.snaps(), promised.visits.size) == (snaps, visits)
 }
