@@ -16,6 +16,7 @@ import ./tune { moment_name, place_name, step_at }
 table Occasion | at_mark: Str | at_playhead: Str {
   last         | "Last time"  | "Just heard"
   next         | "Next time"  | "Up next"
+  picked       | "Picked"     | "Picked"
 }
 
 pub view Counts() {
@@ -27,38 +28,44 @@ pub view Counts() {
   live chosen = if plan.marked is none { @at_playhead } else { @at_mark }
   live occasion = if @last is none { Occasion.next } else { @chosen }
   live step = if @occasion == :last { @last_step } else { plan.marked else step_at(player.now) }
-  live hearing = if @occasion == :last and @last is some(heard) {
+  live place = lookahead.picked.map(time => moment_name(time)) else place_name(@step)
+  live hearing = if lookahead.picked is some(time) and lookahead.chart.at(time) is some(cell) {
+    cell.hearing
+  } else if @occasion == :last and @last is some(heard) {
     heard
   } else {
     player.forecast.at(@step)
   }
 
+  // A picked cell has just one occasion, and leaves the choice between the others as it was.
+  live is_picked = lookahead.picked is not none
+  live occasions: List<Occasion> = if @is_picked { [:picked] } else { [:last, :next] }
+
+  fn choose(occasion: Occasion) {
+    if occasion == :picked { return }
+    if plan.marked is none { @at_playhead = occasion } else { @at_mark = occasion }
+  }
+
   <section class="panel counts" aria-label="The clam's counts">
-    if lookahead.picked is some(time) and lookahead.chart.at(time) is some(cell) {
-      <header><h2>"What it expects"</h2></header>
-      <p class="subject">"{moment_name(time)}: {summary(cell.hearing)}"</p>
-      <Workings hearing={cell.hearing}/>
-    } else {
-      <header>
-        <h2>"What it expects"</h2>
-        <tabs.Tabs
-          id="occasion"
-          aria-label="Which prediction"
-          items={Occasion.all}
-          selected={@occasion}
-          disabled={if @last is none { [0] } else { [] }}
-          on.select={if plan.marked is none { @at_playhead = value } else { @at_mark = value }}
-        >
-          view label(item) {
-            if plan.marked is none { {item.at_playhead} } else { {item.at_mark} }
-          }
-        </tabs.Tabs>
-      </header>
-      <tabs.Panel id="occasion">
-        <p class="subject">"{place_name(@step)}: {summary(@hearing)}"</p>
-        <Workings hearing={@hearing}/>
-      </tabs.Panel>
-    }
+    <header>
+      <h2>"What it expects"</h2>
+      <tabs.Tabs
+        id="occasion"
+        aria-label="Which prediction"
+        items={@occasions}
+        selected={if @is_picked { :picked } else { @occasion }}
+        disabled={if @last is none and not @is_picked { [0] } else { [] }}
+        on.select={choose(value)}
+      >
+        view label(item) {
+          if plan.marked is none { {item.at_playhead} } else { {item.at_mark} }
+        }
+      </tabs.Tabs>
+    </header>
+    <tabs.Panel id="occasion">
+      <p class="subject">"{@place}: {summary(@hearing)}"</p>
+      <Workings hearing={@hearing}/>
+    </tabs.Panel>
   </section>
 }
 

@@ -42,9 +42,19 @@ test "picking leaves the mark, its suggestion and the choice of its counts as th
   tab.click(role(:tab, "Last time"))
   (before, offer) = (tab.screen(), tab.texts(css(".planner")))
   tab.click(css("#cell-100"))
+  tab.click(role(:tab, "Picked"))
   expect subject(tab).starts_with("Lap 4, bar 2, beat 1: G") and tab.texts(css(".planner")) == offer
   tab.click(css("#cell-100"))
   expect tab.screen() == before
+}
+
+test "the counts keep their order as a cell is picked and dropped" {
+  tab = open_chart(:lagoon)
+  tab.click(css(".counts th button"))
+  for _ in 0..2 {
+    tab.click(css("#cell-120"))
+    expect tab.attribute(css(".counts th:last-child"), "aria-sort") == "ascending"
+  }
 }
 
 fn press_all(tab: BrowserTab, labels: Str) {
