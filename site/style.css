@@ -50,6 +50,9 @@ body {
 /* The chart has three figures beside each lap. */
 .reef.charted { --gutter: 7.2rem }
 
+/* A tooltip lies over the next rows of the chart, and mustn't catch the mouse on its way to them. */
+.reef.charted .floating-panel:has([role="tooltip"]) { pointer-events: none }
+
 .side-panels {
   display: grid;
   gap: 0.6rem;

@@ -132,6 +132,16 @@ test "a new clam brings the Tab stop back into the chart" {
   expect tab.is_focused(css("#cell-31"))
 }
 
+test "a tooltip doesn't keep the mouse from the cells beside it" {
+  set_time_limit(120s)
+  tab = open_chart(:lagoon)
+  for time in each([104, 136, 168, 200], [200, 168, 136, 104]) {
+    tab.point_at(css("#cell-{time}"), 15.0, 8.0)
+    wait(1s)
+    expect tab.texts(role(:tooltip)) == [tab.name_of(css("#cell-{time}"))]
+  }
+}
+
 test "on a laptop the whole chart is in view with the water, and lined up with it" {
   set_time_limit(120s)
   (width, height) = each((1280, 600), (1440, 790))
