@@ -56,6 +56,9 @@ These hold for every input, for calls that return. They say nothing of a call th
 - **The clam snaps exactly when surprise passes its threshold,** and flinches exactly when it's past half of that but no further. Its openness ends a beat at 0 exactly when it has snapped. A rest, or a note that it takes calmly, opens it further unless it's already wide open.
 - **A beat asks for the right sounds:** the note that the clam heard, a gulp exactly at a flinch, and a thump exactly at a snap, as hard as the shell was wide.
 - **The forecast is what will happen.** For each beat of the coming lap, it's what playing on would give, if nothing is changed.
+- **So is the chart.** It has a cell for just the beats to come in its twelve laps. Each has the note, the counts, the surprise and the reaction that playing on would give, and says truly whether a lantern fish visits and whether the clam is left asleep. A row's two figures count its cells. A cell's prediction is the same whatever the tune has on that beat or later.
+- **A lantern fish that's offered for a cell does as promised.** Once it's placed, that note sounds there with the surprise and the reaction that were shown, and the chart says the same. Placing it changes no other beat. Removing one changes no other beat, and leaves the regular fish.
+- **A suggestion's visits are counted truly.** They're just the fish's visits to come in the chart's laps, and each goes as playing on would after adding it. Counting the snaps among them, and when the button reads "Added", are only tested.
 - **A suggestion is in the scale of the tune that was forecast, and no note of that scale is less expected** the next time that the loop reaches the mark. Ties go as above. Adding it, as either kind of fish, changes no other beat of the loop. That note then sounds, with the surprise that was promised, and snaps the clam exactly if that was promised too.
 - **A lantern fish comes on the lap that it was added for, and once in every 2, 3 or 4 laps,** as chosen. Its note is never heard there on the other laps. They have the beat's regular fish, or a rest if there's none or it's the same note.
 - **A preview is made of the four beats before the suggestion,** or as many as there have been. Each has the note that the tune has on that beat's own lap. Then comes the suggested note, with a thump exactly if it would snap. The Preview button asks for just that, from the current forecast, for the beat of the panel's suggestion. That the panel has the marked beat's suggestion, and that the preview is then played as asked, are only tested, at all 32 beats.
@@ -64,19 +67,26 @@ These hold for every input, for calls that return. They say nothing of a call th
 
 ### Checked by the compiler
 
-**Previewing never changes the clam, however long it has been listening.** Forecasts and suggestions work on copies. The code that plays a preview can't add a note to any memory, play a beat, or read or write the var that holds the real clam, through any function, even one that's added later. The Preview button's own handler reaches that var only by reading the forecast, and can't start the loop. The tasks that cut a preview short reach it only by reading the count of beats. Anywhere on the page, a note is added to a memory only by playing a beat or making a forecast, and only the loop's clock, the transport buttons and the keys can play a beat.
+**Previewing never changes the clam, however long it has been listening.** Forecasts and suggestions work on copies. The code that plays a preview can't add a note to any memory, play a beat, or read or write the var that holds the real clam, through any function, even one that's added later. The Preview button's own handler reaches that var only by reading the forecast, and can't start the loop. The tasks that cut a preview short reach it only by reading the count of beats. Anywhere on the page, a note is added to a memory only by playing a beat, or on a copy for a forecast, the chart or a fish's figures, and only the loop's clock, the transport buttons and the keys can play a beat.
 
 The claims name the var, `player.performance`, so neither its first value nor the clam's age matters. They rest on three things: all of the clam is in that var, `Memory.after` is the only function that adds to a memory, and no other code acts on a preview. A new task or handler that watched for previews and then wiped the clam would compile. So tests also compare a clam that has sat through previews with one that hasn't, at several ages from 1 to 260 beats, with previews that finish and ones that are cut short.
+
+**Looking ahead, picking and comparing change nothing.** The "Laps ahead" button, the chart's own handlers and the picked cell's panel can only read the var that has the clam. They can't start the loop, make a sound or earn a pearl. Only a press on a note or on "Remove lantern fish" can change the piece. Space in the chart is handled by the score around it, and does start the loop. As with previews, these claims wouldn't cover a new task that watched the pick, so a test checks the same things.
 
 ### Only tested
 
 No proof covers what the page hands to those rules, or what it does with their answers.
 
 - **The wiring.** Page tests read back the counts table, the suggestion in each scale, the strip, the laps of each kind of lantern fish and a preview's notes, and compare them with figures that were worked out by hand. Others mix previews, edits and settings, and compare each beat and suggestion with a plain model that's given only the notes that were played. A `tested claim` says that every snap gets a new splash.
+- **The chart and the pick.** Page tests read back known figures for three loops, compare the cells and the offers with a plain model as fish are placed and removed, and play twelve laps to see each beat go as charted. They cover each way that a pick is dropped, and a `tested claim` says that a pick is always a cell of a chart that's shown.
 - **The picture.** The gap between the shell's lips is measured in Chromium, before and after a snap, and so is which fish swells as a note sounds. Other animations and colors aren't checked.
 - **The sound.** test/sound.py records the built page in Chromium, a beat at a time. It checks that sound reaches the output, the pitch of all 13 notes, the thump, the gulp and the hum, and that two loud loops don't clip. It can't judge whether that sounds good, or how steady the beat is on a real device.
 - **The figures that the rules start from:** each scale's notes, the 128 beats that a note lasts, and how fast the shell opens.
 - That an old trick works again, and the table's percentages, moods, pearls, editing, Undo, saving, links, Mute, the keys and the phone layout.
+
+### Measured by hand
+
+At the top tempo, with the chart open, a mark and a pick, each beat was scheduled within 11 ms of its place, as it is with the chart hidden. That held with Chromium slowed to a quarter of its speed. But at that speed, dragging the threshold without a pause made some beats up to 150 ms late. No test in the gate times the beat.
 
 ## The code
 
@@ -84,9 +94,9 @@ It's all in site/src, with each file's tests and styles beside it. The test of t
 
 | Part | Files |
 |-|-|
-| The rules, which have no vars or views | notes, memory, prediction, clam, tune, stroke, piece, performance, sounds, audition, tally, dares, link, songs |
-| The state | editor, player, plan, preview, opening, commands |
+| The rules, which have no vars or views | notes, memory, prediction, clam, tune, stroke, piece, performance, chart, trial, sounds, audition, tally, dares, link, songs |
+| The state | editor, player, plan, lookahead, preview, opening, commands |
 | The sound | speaker, synth |
-| The views | app, toolbar, score, ruler, water, fish, gauge, seabed, stage, shell, planner, counts, pearls, sharing, help |
+| The views | app, toolbar, score, ruler, water, fish, gauge, laps, seabed, stage, shell, planner, lanterns, counts, pearls, sharing, help |
 
-The page uses Stet's look, icons, data table, undo, dialogs, menus, tabs, toasts, tooltips and shortcuts. It leaves extra/sortable, since dragging in the water draws fish and reorders nothing. The water isn't a data table either, since it's a field of toggles with no records to sort or filter.
+The page uses Stet's look, icons, data table, undo, dialogs, menus, tabs, toasts, tooltips and shortcuts. It leaves extra/sortable, since dragging in the water draws fish and reorders nothing. The water isn't a data table either, since it's a field of toggles with no records to sort or filter. Nor is the chart, whose cells have to line up with the water's and are narrower than a table's columns can be. It leaves the data table's grid, and takes just its keys, from extra/data_table/cells.
