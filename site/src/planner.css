@@ -41,6 +41,12 @@ li::marker, b { color: var(--sun) }
 
 .accept:hover:enabled { background: #ff9b8b }
 
+.accept:disabled {
+  color: var(--mist);
+  background: var(--secondary);
+  opacity: 1;
+}
+
 .prospects {
   display: grid;
   grid-template-columns: repeat(auto-fit, minmax(178px, 1fr));
