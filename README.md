@@ -71,7 +71,7 @@ These hold for every input, for calls that return. They say nothing of a call th
 
 The claims name the var, `player.performance`, so neither its first value nor the clam's age matters. They rest on three things: all of the clam is in that var, `Memory.after` is the only function that adds to a memory, and no other code acts on a preview. A new task or handler that watched for previews and then wiped the clam would compile. So tests also compare a clam that has sat through previews with one that hasn't, at several ages from 1 to 260 beats, with previews that finish and ones that are cut short.
 
-**Looking ahead, picking and comparing change nothing.** The "Laps ahead" button, the chart's own handlers and the picked cell's panel can only read the var that has the clam. They can't start the loop, make a sound or earn a pearl. Only a press on a note or on "Remove lantern fish" can change the piece. Space in the chart is handled by the score around it, and does start the loop. As with previews, these claims wouldn't cover a new task that watched the pick, so a test checks the same things.
+**Looking ahead, picking and comparing change nothing.** The "Laps ahead" button, the chart's own handlers and the picked cell's panel can only read the var that has the clam. They can't start the loop, make a sound or earn a pearl. Only the panel can change the piece, and only by placing or removing a lantern fish. Space in the chart is handled by the score around it, and does start the loop. As with previews, these claims wouldn't cover a new task that watched the pick, so a test checks the same things.
 
 ### Only tested
 

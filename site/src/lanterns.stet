@@ -12,8 +12,8 @@ import ./pearls
 const periods: List<Period> = [2, 3, 4]
 
 pub view Lanterns(time: Time) {
-  // Comparing and placing only read the clam, and are silent. Only a press on a note or on Remove
-  // changes the piece.
+  // Comparing and placing only read the clam, and are silent. The piece changes only as a fish is
+  // placed or removed.
   claim never uses player.performance except [player.now, player.so_far]
   claim never uses player.toggle
   claim never uses editor.saved except [
