@@ -25,6 +25,14 @@ The Old trick pearl is for repeating a snap, with the same note on the same beat
 
 Links have a limit. One that's cut off just before a lantern fish's part still opens, with no warning, and lacks that fish and any later lantern fish.
 
+### Going back a bar
+
+- **"Back one bar", or B, moves the loop back four beats,** or to the start if fewer have been played. It crosses into the lap before, and goes all the way to the first beat of lap 1. There the button is disabled, and the key does nothing at all.
+- **The page is as it was at that beat:** the playhead, the lap, the clam's mood and caption, the strip, the counts and the chart. The clam keeps what it really heard before then, whatever the piece is now. Landing just after a snap shows its splash again, in silence.
+- **The beats that you went back over are to come again,** and go as they did unless you change something. They're played from the piece as it stands, so a change counts whether you made it before or after going back.
+- **It pauses the loop, cuts a preview short and drops the pick.** The mark stays, and its suggestion is for the next time that the loop reaches it.
+- **It makes no sound, and leaves the piece and your pearls alone.** A snap that you went back over counts toward no later pearl unless it happens again. It isn't a step for Undo, and Undo doesn't move the loop. Nothing about it is saved or shared, so you can't go back to an earlier clam.
+
 ### Planning twelve laps ahead
 
 - **"Laps ahead" shows and hides a chart,** which is hidden at first. It has a row for each of twelve laps, beginning with the lap of the next beat to be played, and a cell under each beat of the water. Beats already played are blank, and can't be picked. It follows every beat, edit and setting.
