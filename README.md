@@ -77,7 +77,7 @@ These hold for every input, for calls that return. They say nothing of a call th
 
 **Previewing never changes the clam, however long it has been listening.** Forecasts and suggestions work on copies. The code that plays a preview can't add a note to any memory, play a beat, or read or write the var that holds the real clam, through any function, even one that's added later. The Preview button's own handler reaches that var only by reading the forecast, and can't start the loop. The tasks that cut a preview short reach it only by reading the count of beats. Anywhere on the page, a note is added to a memory only by playing a beat, or on a copy for a forecast, the chart or a fish's figures, and only the loop's clock, the transport buttons and the keys can play a beat.
 
-The claims name the var, `player.performance`, so neither its first value nor the clam's age matters. They rest on three things: all of the clam is in that var, `Memory.after` is the only function that adds to a memory, and no other code acts on a preview. A new task or handler that watched for previews and then wiped the clam would compile. So tests also compare a clam that has sat through previews with one that hasn't, at several ages from 1 to 260 beats, with previews that finish and ones that are cut short.
+The claims name the var, `player.session`, so neither its first value nor the clam's age matters. They rest on three things: all of the clam is in that var, `Memory.after` is the only function that adds to a memory, and no other code acts on a preview. A new task or handler that watched for previews and then wiped the clam would compile. So tests also compare a clam that has sat through previews with one that hasn't, at several ages from 1 to 260 beats, with previews that finish and ones that are cut short.
 
 **Looking ahead, picking and comparing change nothing.** The "Laps ahead" button, the chart's own handlers and the picked cell's panel can only read the var that has the clam. They can't start the loop, make a sound or earn a pearl. Only the panel can change the piece, and only by placing or removing a lantern fish. Space in the chart is handled by the score around it, and does start the loop. As with previews, these claims wouldn't cover a new task that watched the pick, so a test checks the same things.
 
@@ -102,7 +102,7 @@ It's all in site/src, with each file's tests and styles beside it. The test of t
 
 | Part | Files |
 |-|-|
-| The rules, which have no vars or views | notes, memory, prediction, clam, tune, stroke, piece, performance, chart, trial, sounds, audition, tally, dares, link, songs |
+| The rules, which have no vars or views | notes, memory, prediction, clam, tune, stroke, piece, performance, session, chart, trial, sounds, audition, tally, dares, link, songs |
 | The state | editor, player, plan, lookahead, preview, opening, commands |
 | The sound | speaker, synth |
 | The views | app, toolbar, score, ruler, water, fish, gauge, laps, seabed, stage, shell, planner, lanterns, counts, pearls, sharing, help |

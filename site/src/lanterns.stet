@@ -14,7 +14,7 @@ const periods: List<Period> = [2, 3, 4]
 pub view Lanterns(time: Time) {
   // Comparing and placing only read the clam, and are silent. The piece changes only as a fish is
   // placed or removed.
-  claim never uses player.performance except [player.now, player.so_far]
+  claim never uses player.session except [player.now, player.so_far]
   claim never uses player.toggle
   claim never uses editor.saved except [
     editor.current,

@@ -40,7 +40,7 @@ fn pass_focus_on() {
 pub view LapsAhead() {
   // Moving about the chart and picking in it only read the clam and the piece, and are silent. The
   // exceptions are live values, which can't change anything.
-  claim never uses player.performance except [player.now, lookahead.chart]
+  claim never uses player.session except [player.now, lookahead.chart]
   claim never uses player.toggle except [lookahead.chart]
   claim never uses editor.saved except [lookahead.chart]
   claim never uses speaker.Speaker except [lookahead.chart]

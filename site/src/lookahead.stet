@@ -21,7 +21,7 @@ pub live picked: Time? = if @last_picked is some(time) and time >= player.now { 
 tested claim if @picked is some(time) { @is_shown and @chart.at(time) is not none }
 
 pub fn toggle() {
-  claim never uses player.performance
+  claim never uses player.session
   claim never uses player.toggle
   claim never uses editor.saved
   claim never uses speaker.Speaker

@@ -61,7 +61,7 @@ view Invitation() {
 view Offer(suggestion: Suggestion, is_added: Bool) {
   // preview.stet's claims cover the preview itself. These cover the button that starts it, which
   // reaches the real clam only by reading the forecast and the suggestion.
-  claim never uses player.performance except [player.forecast]
+  claim never uses player.session except [player.forecast]
   claim never uses clam.Clam.new except [player.forecast, plan.suggestion]
   claim never uses player.start_over
   claim never uses player.toggle

@@ -1,12 +1,12 @@
 // The one real clam, and the clock that plays the tune to it. No other file can change the clam.
 import ./clam { Clam, Hearing }
-import ./dares { Judge }
 import ./editor
 import ./lookahead
 import ./pearls
 import ./performance { Performance }
 import ./piece { Piece }
 import ./plan
+import ./session { Session }
 import ./sounds { sounds_of }
 import ./speaker
 import ./tune { Step, Time, lap_at, step_at }
@@ -15,13 +15,9 @@ const warm_up = 80ms
 
 // The claims in preview.stet and planner.stet keep a preview away from this var by name, so all of
 // the clam has to stay in it.
-var performance = Performance {}
-var judge = Judge()
+var session = Session()
 
 pub var is_playing = false
-
-// How the clam took each step, the last time that it came around.
-pub var past = Map<Step, Hearing>()
 
 // When the clam last snapped.
 pub var last_snap: Time? = none
@@ -29,12 +25,13 @@ pub var last_snap: Time? = none
 // The splash is drawn afresh whenever this changes, so every snap has to set it.
 tested claim (@latest?.reaction == :snap) == (@last_snap == @now - 1)
 
-pub live now = @performance.now
-pub live listener: Clam = @performance.clam
-pub live forecast = @performance.forecast(editor.tune, editor.current.threshold)
+pub live now = @session.now
+pub live listener: Clam = @so_far.clam
+pub live forecast = @so_far.forecast(editor.tune, editor.current.threshold)
+pub live past: Map<Step, Hearing> = @session.past
 
 // A copy to look further ahead from.
-pub live so_far: Performance = @performance
+pub live so_far: Performance = @session.performance()
 
 // The beat that was played last, if there has been one.
 pub live playhead: Step? = if @now == 0 { none } else { step_at(@now - 1) }
@@ -53,9 +50,7 @@ pub fn step_once() {
 // Goes back to the first bar, with a clam that has heard nothing.
 pub fn start_over() {
   pause()
-  @performance = Performance {}
-  @judge = Judge()
-  @past = Map()
+  @session = Session()
   @last_snap = none
   lookahead.drop_pick()
 }
@@ -86,16 +81,15 @@ task keep_time {
 }
 
 fn play_beat(lateness: Duration) {
-  (hearing, later) = @performance.next(editor.tune, editor.current.threshold)
-  @past[step_at(@now)] = hearing
-  if hearing.reaction == :snap { @last_snap = @now }
+  time = copy @now
+  (hearing, dares) = @session.play(editor.tune, editor.current.threshold, plan.marked)
+  if hearing.reaction == :snap { @last_snap = time }
 
   var sounds = sounds_of(hearing)
-  if @now % 2 == 0 and later.clam.openness() > 0 {
-    sounds.push(:hum(later.clam.openness(), editor.current.beat_length() * 2))
+  if time % 2 == 0 and @listener.openness() > 0 {
+    sounds.push(:hum(@listener.openness(), editor.current.beat_length() * 2))
   }
 
   speaker.play(sounds, lateness: lateness)
-  for dare in @judge.watch(@now, hearing, later.clam.mood(), plan.marked) { pearls.award(dare) }
-  @performance = later
+  for dare in dares { pearls.award(dare) }
 }

@@ -16,12 +16,10 @@ pub live playhead: Step? = @playing.map(cue => step_at(cue.time))
 pub action play(cues: List<Cue>) {
   restart if running
 
-  // Nothing that a preview calls can so much as read the var that has the real clam, or those that
-  // record how it took each beat.
-  claim never uses player.performance
-  claim never uses player.past
+  // Nothing that a preview calls can so much as read the var that has the real clam and the record
+  // of how it took each beat.
+  claim never uses player.session
   claim never uses player.last_snap
-  claim never uses player.judge
 
   // It can't learn a note, or make a new clam.
   claim never uses memory.Memory.after
@@ -48,7 +46,7 @@ pub action play(cues: List<Cue>) {
 task stop_when_stale {
   restart on player.now, plan.marked, editor.current
 
-  claim never uses player.performance except [player.now]
+  claim never uses player.session except [player.now]
 
   cancel()
 }
@@ -56,7 +54,7 @@ task stop_when_stale {
 task stop_for_the_loop {
   run while player.is_playing
 
-  claim never uses player.performance
+  claim never uses player.session
 
   cancel()
 }
