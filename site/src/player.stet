@@ -25,7 +25,7 @@ pub var last_snap: Time? = none
 // The splash is drawn afresh whenever this changes, so every snap has to set it.
 tested claim (@latest?.reaction == :snap) == (@last_snap == @now - 1)
 
-pub live now = @session.now
+pub live now = @session.now()
 pub live listener: Clam = @so_far.clam
 pub live forecast = @so_far.forecast(editor.tune, editor.current.threshold)
 pub live past: Map<Step, Hearing> = @session.past
