@@ -23,15 +23,18 @@ import ./trial
 with Speaker = WebAudio {}
 
 // Anywhere on the page, a note is learned only by playing a beat of the loop, or by the copy that a
-// rehearsal or a trial throws away. Only the loop's clock and "Play one beat" play one.
+// rehearsal or a trial throws away. Only the loop's clock and "Play one beat" play one. Going back
+// rebuilds the clam from beats that it has heard, and only its button and its key do that.
 claim never uses memory.Memory.after except [
   player.play_beat,
+  player.go_back,
   performance.Performance.rehearse,
   trial.trial_at,
 ]
 
 claim never uses player.play_beat except [player.keep_time, player.step_once]
 claim never uses player.step_once except [toolbar.Transport, commands.press]
+claim never uses player.go_back except [toolbar.Transport, commands.press]
 
 // Only one loop is saved, so the player is asked before another takes the place of their own.
 claim before player.open(piece) {

@@ -5,11 +5,12 @@ import ./editor
 import ./player
 import ./speaker
 
-pub type Shortcut = play | step | undo | redo | mute
+pub type Shortcut = play | step | back | undo | redo | mute
 
 pub const commands: List<Command<Shortcut>> = [
   Command { id: Shortcut.play, label: "Play or pause", keys: "space" },
   Command { id: Shortcut.step, label: "Play one beat", keys: "n" },
+  Command { id: Shortcut.back, label: "Back one bar", keys: "b" },
   Command { id: Shortcut.mute, label: "Mute or unmute", keys: "m" },
   Command { id: Shortcut.undo, label: "Undo", keys: "mod+z" },
   Command { id: Shortcut.redo, label: "Redo", keys: "mod+shift+z" },
@@ -23,6 +24,7 @@ pub fn press(event: KeyEvent) {
   match shortcut {
     :play => if not event.repeat { player.toggle() }
     :step => player.step_once()
+    :back => player.go_back()
     :undo => editor.undo_change()
     :redo => editor.redo_change()
     :mute => if not event.repeat { speaker.toggle_mute() }

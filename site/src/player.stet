@@ -19,7 +19,7 @@ var session = Session()
 
 pub var is_playing = false
 
-// When the clam last snapped.
+// When the clam last snapped, if its splash is to be drawn.
 pub var last_snap: Time? = none
 
 // The splash is drawn afresh whenever this changes, so every snap has to set it.
@@ -45,6 +45,16 @@ pub fn pause() { @is_playing = false }
 pub fn step_once() {
   pause()
   play_beat(0s)
+}
+
+pub fn go_back() {
+  if @now == 0 { return }
+  pause()
+  @session.go_back()
+
+  // An earlier snap's splash would be drawn afresh, as if the clam had only just snapped.
+  @last_snap = if @latest?.reaction == :snap { @now - 1 } else { none }
+  lookahead.drop_pick()
 }
 
 // Goes back to the first bar, with a clam that has heard nothing.

@@ -55,6 +55,12 @@ view Transport() {
         <Icon name={icons.play}/>"Play"
       }
     </button>
+    <Tool
+      label="Back one bar"
+      icon={icons.step_back}
+      disabled={player.now == 0}
+      on.click={player.go_back()}
+    />
     <Tool label="Play one beat" icon={icons.step_forward} on.click={player.step_once()}/>
     <Tool
       label="Start over with a new clam"
