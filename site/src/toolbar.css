@@ -1,7 +1,7 @@
 header {
   display: flex;
   flex-wrap: wrap;
-  gap: 0.4rem 1.2rem;
+  gap: 0.4rem 0.8rem;
   align-items: center;
   justify-content: space-between;
   padding: 0.55rem 1rem;
@@ -42,7 +42,7 @@ h1 {
 
 .settings select { width: auto }
 
-.settings .slider { width: 13rem }
+.settings .slider { width: 12rem }
 
 .ahead { margin-left: 0.5rem }
 
@@ -77,7 +77,7 @@ h1 {
   .group:not(.settings) { gap: 0 }
 
   .group .icon {
-    width: 2rem;
+    width: 1.9rem;
     min-width: 0;
   }
 

@@ -85,3 +85,33 @@ test "a saved piece that's damaged gives way to the first song" {
   tab.reload()
   expect fish_count(tab) == 26
 }
+
+fn middle_of(tab: BrowserTab, label: Str) -> F64 {
+  box = tab.bounding_box(label)
+  (box.y + box.height / 2.0).round()
+}
+
+// A scroll bar can take 17 px of the window.
+test "the toolbar is one row at 1280 px, with or without a scroll bar" {
+  set_time_limit(120s)
+  tab = open_with(riff)
+  tab.resize(each(1280, 1263), 800)
+  title = tab.bounding_box(css("h1"))
+  for label in ["Back one bar", "Laps ahead", "Help"] {
+    expect title.y < middle_of(tab, label) < title.y + title.height
+  }
+}
+
+test "on a phone, each of the toolbar's buttons is on the screen and big enough to tap" {
+  set_time_limit(120s)
+  width = each(320, 360, 390)
+  tab = open_with(riff)
+  tab.resize(width, 800)
+  for label in ["Back one bar", "Play one beat", "Start over with a new clam", "Undo", "Help"] {
+    box = tab.bounding_box(label)
+    expect 0.0 <= box.x and box.x + box.width <= F64(width) and box.width >= 30.0
+  }
+
+  expect middle_of(tab, "Back one bar") == middle_of(tab, "Play one beat")
+  expect width == 320 or middle_of(tab, "Back one bar") == middle_of(tab, "Help")
+}
