@@ -18,12 +18,14 @@ action hold_still() {
   await sleep(8s)
 }
 
-task follow_playhead {
-  restart on player.playhead
+// Going back can enter a bar on any of its beats.
+live bar_start = player.playhead.map(step => step - step % beats_per_bar)
 
-  step = player.playhead else 0
-  if step % beats_per_bar == 0 and not hold_still.running {
-    Window.scroll("score", step * narrowest_beat, 0)
+task follow_playhead {
+  restart on @bar_start
+
+  if not hold_still.running {
+    Window.scroll("score", (@bar_start else 0) * narrowest_beat, 0)
   }
 }
 

@@ -1,5 +1,5 @@
 import test_tabs { BrowserTab, becomes_true, css, open_tab, wait }
-import ./helpers { QuietSpeaker, has_fish, open_with, riff }
+import ./helpers { QuietSpeaker, has_fish, open_with, play_beats, riff }
 import ./speaker { Speaker }
 
 with test_tabs, Speaker = QuietSpeaker {}
@@ -30,4 +30,15 @@ test "on a phone the score follows the playhead, until it's touched" {
   tab.click("Bar 4, beat 2: A")
   wait(3s)
   expect has_fish(tab, "Bar 4, beat 2: A") and is_on_phone_screen(tab, "Bar 4, beat 2: A")
+}
+
+test "on a phone the score follows the playhead back, from any beat of a bar" {
+  set_time_limit(120s)
+  (beats, spot) = each((23, "Bar 5, beat 3: A"), (34, "Bar 8, beat 2: A"))
+  tab = open_with(riff)
+  tab.resize(390, 800)
+  play_beats(tab, beats)
+  expect becomes_true(2s, () => not is_on_phone_screen(tab, spot))
+  tab.click("Back one bar")
+  expect becomes_true(2s, () => is_on_phone_screen(tab, spot))
 }
