@@ -1,7 +1,7 @@
 import test_tabs { BrowserTab, css, open_tab, role, wait }
 import ./helpers {
-  QuietSpeaker, caption, lap_figures, open_chart, open_tune, play_beats, played, saved_piece,
-  subject,
+  QuietSpeaker, caption, lap_figures, open_chart, open_tune, open_with, play_beats, played,
+  saved_piece, silence, subject,
 }
 import ./songs { Song }
 import ./speaker { Speaker }
@@ -156,4 +156,115 @@ test "a snap that was gone back over makes an old trick only if it happens again
   play_beats(tab, 128)
   expect caption(tab)[1] == "Snapped at B: surprise {surprise}"
   expect pearls(tab).has("Old trick") == happens_again
+}
+
+test "a pick that lapsed as its beat was played doesn't come back with the beat" {
+  tab = open_chart(:lagoon)
+  tab.click(css("#cell-5"))
+  play_beats(tab, 7)
+  tab.click(back)
+  expect tab.is_enabled(css("#cell-5")) and tab.count(css(`.cell[aria-pressed="true"]`)) == 0
+}
+
+test "it cuts a preview short" {
+  tab = after_beats(:lagoon, 6)
+  tab.click("Mark bar 7, beat 1")
+  tab.click("Preview")
+  wait(300ms)
+  sounds = played()
+  expect tab.count(css(".earmuffs")) == 1
+  if each(true, false) { tab.click(back) } else { tab.press("b") }
+  expect tab.count(css(".earmuffs")) == 0 and tab.count(css("#spot-1-0.lit")) == 1
+  wait(2s)
+  expect played() == sounds
+}
+
+test "at the start, B leaves the pick, a preview and a loop that's about to play alone" {
+  tab = open_chart(:lagoon)
+  tab.click("Mark bar 7, beat 1")
+  tab.click(css("#cell-40"))
+  tab.click("Preview")
+  tab.press("b")
+  expect tab.count(css(".earmuffs")) == 1
+    and tab.attribute(css("#cell-40"), "aria-pressed") == "true"
+  tab.click("Play")
+  tab.press("b")
+  expect tab.is_visible("Pause")
+}
+
+test "there's a splash only on landing just after a snap, and when a snap comes again" {
+  set_time_limit(120s)
+
+  // The B on the 87th beat is the first snap since lap 1.
+  tab = after_beats(:ambush, 95)
+  var splashes = List<Int>()
+  for _ in 0..3 {
+    tab.click(back)
+    splashes.push(tab.count(css(".splash")))
+  }
+
+  play_beats(tab, 4)
+  expect splashes == [0, 1, 0] and tab.count(css(".splash")) == 1
+}
+
+test "the page is as it was a bar ago, even if the piece was different on the way there" {
+  set_time_limit(120s)
+  tab = open_chart(:night_dive)
+  play_beats(tab, 40)
+  tab.click("Mark bar 2, beat 1")
+  tab.click(role(:tab, "Last time"))
+  tab.type("Scale", "Minor")
+  tab.type("Threshold", "5")
+  play_beats(tab, 21)
+
+  // A pearl's toast is left to go.
+  wait(30s)
+  (dots_before, screen_before) = (dots(tab), tab.screen())
+  play_beats(tab, 8)
+  expect dots(tab) != dots_before
+  go_back(tab, 2)
+  expect dots(tab) == dots_before and tab.screen() == screen_before
+}
+
+fn dots(tab: BrowserTab) -> List<(Text?, Text?)> {
+  List
+    .filled_by(32, step => css("#moment-{step} .last"))
+    .filter(dot => tab.count(dot) > 0)
+    .map(dot => (tab.attribute(dot, "class"), tab.attribute(dot, "style")))
+}
+
+test "snaps that were gone back over make no hat trick" {
+  set_time_limit(120s)
+  tab = open_with(silence)
+  tab.type("Threshold", "4")
+  play_beats(tab, 32)
+  for spot in ["Bar 1, beat 3: C", "Bar 1, beat 4: D"] { tab.click(spot) }
+  play_beats(tab, 4)
+  tab.click(back)
+
+  // These are the third and fourth beats of the lap to snap, but only two snaps stand.
+  for spot in ["Bar 1, beat 1: E", "Bar 1, beat 2: F"] { tab.click(spot) }
+  play_beats(tab, 2)
+  expect caption(tab)[0] == "Shut tight" and pearls(tab).is_empty()
+  play_beats(tab, 1)
+  expect pearls(tab) == ["Hat trick"]
+}
+
+test "the keys still work once the button has disabled itself" {
+  set_time_limit(120s)
+  tab = after_beats(:lagoon, 2)
+
+  // This is for Chromium, since browsers have their own ways with a button that's disabled.
+  expect not tab.overflows_horizontally(css("html"))
+  tab.press_in(back, "enter")
+  expect tab.is_disabled(back)
+  tab.press("space")
+  expect tab.is_visible("Pause")
+}
+
+test "the focus stays in the chart when B takes its lap away" {
+  tab = open_chart(:lagoon)
+  play_beats(tab, 33)
+  tab.press_in(css("#cell-415"), "b")
+  expect tab.is_focused(css("#cell-31"))
 }

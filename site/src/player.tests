@@ -18,6 +18,7 @@ type Move =
   | set_scale(Scale)
   | set_threshold(Threshold)
   | start_over
+  | go_back
 
 // The odds against a note, in tenths and rounded up, for a clam that has heard just these beats.
 fn plain_surprise(heard: [Note?], note: Note) -> Int {
@@ -76,10 +77,15 @@ fn play_out(moves: [Move]) {
       heard.clear()
     }
 
+    if move == :go_back {
+      tab.press("b")
+      heard.truncate(max(heard.size - 4, 0))
+    }
+
     place = place_name(heard.size)
     tab.click("Mark {place.lower_ascii()}")
     match move {
-      :leave_it | :start_over => {}
+      :leave_it | :start_over | :go_back => {}
       :preview(is_cut_short) => {
         tab.click("Preview")
         wait(if is_cut_short { 300ms } else { 2s })
@@ -109,13 +115,14 @@ fn play_out(moves: [Move]) {
 test "whatever the player does, the clam answers from the beats that were played and nothing else" {
   set_time_limit(120s)
   var dice = random.new(each(0..4))
-  play_out(List.filled_by(24, _ => match dice.below(16) {
+  play_out(List.filled_by(24, _ => match dice.below(18) {
     0..=2 => Move.leave_it
     3..=6 => :preview(dice.below(2) == 0)
     7..=8 => :add_suggestion(dice.below(2) == 0)
     9..=10 => :click_water(dice.below(8))
     11..=12 => :set_scale(Scale.all[dice.below(5)])
     13..=14 => :set_threshold(4 + dice.below(61))
+    15..=16 => :go_back
     else => :start_over
   }))
 }
@@ -133,6 +140,7 @@ test "the clam keeps to the plain model through every kind of move" {
     :set_threshold(5),
     :preview(false),
     :set_scale(:minor),
+    :go_back,
     :start_over,
     :add_suggestion(false),
     :click_water(4),
