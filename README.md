@@ -38,7 +38,7 @@ Links have a limit. One that's cut off just before a lantern fish's part still o
 - **"Laps ahead" shows and hides a chart,** which is hidden at first. It has a row for each of twelve laps, beginning with the lap of the next beat to be played, and a cell under each beat of the water. Beats already played are blank, and can't be picked. It follows every beat, edit and setting.
 - **A cell** shows a rest, calm, a flinch or a snap, in the strip's colors. It also shows whether a lantern fish visits, and whether the beat leaves the clam asleep. Its tooltip and spoken name read like "Lap 3, bar 6, beat 3: B, surprise 456.4, a snap". Each row gives its snaps to come, and its beats to come that leave the clam asleep.
 - **By keyboard,** the chart is one Tab stop. The arrow keys move, Enter picks, and Space plays or pauses, as it does in the water.
-- **Click a cell to pick it.** "What it expects" then names its lap and has its counts, as the piece stands. The mark and its suggestion stay as they were. The pick is dropped when you pick it again, when its beat is played, when the mark changes, when the chart is hidden, and with a new clam. It isn't saved.
+- **Click a cell to pick it.** "What it expects" then names its lap and has its counts, as the piece stands. The mark and its suggestion stay as they were. The pick is dropped when you pick it again, when its beat is played, when the mark changes, when the chart is hidden, when you go back, and with a new clam. It isn't saved.
 - **A picked cell offers the scale's eight notes as a lantern fish,** for 1 lap in 2, 3 or 4. Each new pick starts at 4. Each note shows the surprise that it would have in that cell once placed, and whether that's a flinch or a snap. That allows for its own earlier visits, and for whatever it displaces.
 - **Press a note to place the fish.** It comes on the picked lap, and every 2, 3 or 4 laps before and after. It replaces that beat's lantern fish, and changes no other beat. "Remove lantern fish" takes away just the beat's lantern fish, whichever laps it comes on. Each is one step for Undo, and keeps the pick.
 

@@ -77,6 +77,8 @@ test "the help opens and closes" {
     expect tab.has_text(role(:dialog), words)
   }
 
+  expect tab.has_text(role(:dialog), "“Back one bar”, or B, goes back four beats")
+  expect tab.texts(css("dialog dt, dialog dd")).join(" ").contains("Back one bar B")
   tab.press("escape")
   expect not tab.is_visible("Play or pause")
 }

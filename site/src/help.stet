@@ -24,6 +24,14 @@ pub view HelpDialog(on.close) {
       "Each note fades away over {full_strength / step_count} laps. A trick that's played on every lap "
       "soon wears off, so add it as a lantern fish, which visits only on one lap in 2, 3 or 4."
     </p>
+    <h3>"Going back"</h3>
+    <p>
+      <b>"“Back one bar”, or B, goes back four beats, "</b>
+      "and pauses. Keep pressing to go as far as the start of lap 1. The clam is just as it was then, "
+      "so those beats go the same way again, unless you change something. You keep your pearls, but a "
+      "snap that you went back over counts toward another only if it happens again. It isn't a step "
+      "for Undo."
+    </p>
     <h3>"Planning ahead"</h3>
     <p>
       <b>"“Laps ahead” charts the next twelve laps, "</b>
@@ -46,7 +54,7 @@ pub view HelpDialog(on.close) {
     <p>
       <b>"Looking teaches the clam nothing. "</b>
       "The pick isn't saved. It goes when you pick it again, when its beat is played, when the mark "
-      "changes, when the chart is hidden, and with a new clam."
+      "changes, when the chart is hidden, when you go back, and with a new clam."
     </p>
     <h3>"Keys"</h3>
     <p>
