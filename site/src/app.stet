@@ -15,6 +15,7 @@ import ./planner { Planner }
 import ./player
 import ./score { Score }
 import ./seabed { Seabed }
+import ./session
 import ./speaker { Speaker, WebAudio }
 import ./stage { Stage }
 import ./toolbar { Toolbar }
@@ -32,6 +33,7 @@ claim never uses memory.Memory.after except [
   trial.trial_at,
 ]
 
+claim never uses session.Session.play except [player.play_beat]
 claim never uses player.play_beat except [player.keep_time, player.step_once]
 claim never uses player.step_once except [toolbar.Transport, commands.press]
 claim never uses player.go_back except [toolbar.Transport, commands.press]

@@ -3,6 +3,7 @@ import storage
 import extra/undo
 import ./clam { Threshold }
 import ./piece { Piece, Tempo }
+import ./player
 import ./songs { Song }
 import ./stroke { Spot, extend_stroke }
 import ./tune { Tune }
@@ -66,13 +67,18 @@ fn continue_drag(drag: Drag, piece: Piece) {
   }
 }
 
+// Neither Undo nor Redo moves the loop.
 pub fn undo_change() {
+  claim never uses player.session
+
   var piece = copy @current
   if @history.undo(edit piece) { @saved.set(piece) }
   @dragging = none
 }
 
 pub fn redo_change() {
+  claim never uses player.session
+
   var piece = copy @current
   if @history.redo(edit piece) { @saved.set(piece) }
 }

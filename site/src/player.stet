@@ -48,6 +48,13 @@ pub fn step_once() {
 }
 
 pub fn go_back() {
+  // It's silent, can't start the loop, and can't so much as read the piece, Undo or the pearls.
+  claim never uses speaker.Speaker
+  claim never uses toggle
+  claim never uses editor.saved
+  claim never uses editor.history
+  claim never uses pearls.hoard
+
   if @now == 0 { return }
   pause()
   @session.go_back()
