@@ -66,6 +66,8 @@ These hold for every input, for calls that return. They say nothing of a call th
 - **The forecast is what will happen.** For each beat of the coming lap, it's what playing on would give, if nothing is changed.
 - **So is the chart.** It has a cell for just the beats to come in its twelve laps. Each has the note, the counts, the surprise and the reaction that playing on would give, and says truly whether a lantern fish visits and whether the clam is left asleep. A row's two figures count its cells. A cell's prediction is the same whatever the tune has on that beat or later.
 - **A lantern fish that's offered for a cell does as promised.** Once it's placed, that note sounds there with the surprise and the reaction that were shown, and the chart says the same. Placing it changes no other beat. Removing one changes no other beat, and leaves the regular fish.
+- **Going back forgets the last four beats, or all of them if there are fewer, and nothing else.** The clam, the strip's dots and the record of snaps that pearls are judged by are then exactly what they were at that beat. That holds however long the loop has played, and whatever was changed on the way.
+- **The beats that you went back over come again,** each with the same note, counts, surprise and reaction, and so the same thump, if the piece has the notes and the threshold that they were played with. That's after any number of presses. The hum, the pause, the preview and the pick are only tested.
 - **A suggestion's visits are counted truly.** They're just the fish's visits to come in the chart's laps, and each goes as playing on would after adding it. Counting the snaps among them, and when the button reads "Added", are only tested.
 - **A suggestion is in the scale of the tune that was forecast, and no note of that scale is less expected** the next time that the loop reaches the mark. Ties go as above. Adding it, as either kind of fish, changes no other beat of the loop. That note then sounds, with the surprise that was promised, and snaps the clam exactly if that was promised too.
 - **A lantern fish comes on the lap that it was added for, and once in every 2, 3 or 4 laps,** as chosen. Its note is never heard there on the other laps. They have the beat's regular fish, or a rest if there's none or it's the same note.
@@ -75,11 +77,13 @@ These hold for every input, for calls that return. They say nothing of a call th
 
 ### Checked by the compiler
 
-**Previewing never changes the clam, however long it has been listening.** Forecasts and suggestions work on copies. The code that plays a preview can't add a note to any memory, play a beat, or read or write the var that holds the real clam, through any function, even one that's added later. The Preview button's own handler reaches that var only by reading the forecast, and can't start the loop. The tasks that cut a preview short reach it only by reading the count of beats. Anywhere on the page, a note is added to a memory only by playing a beat, or on a copy for a forecast, the chart or a fish's figures, and only the loop's clock, the transport buttons and the keys can play a beat.
+**Previewing never changes the clam, however long it has been listening.** Forecasts and suggestions work on copies. The code that plays a preview can't add a note to any memory, play a beat, or read or write the var that holds the real clam, through any function, even one that's added later. The Preview button's own handler reaches that var only by reading the forecast, and can't start the loop. The tasks that cut a preview short reach it only by reading the count of beats. Anywhere on the page, a note is added to a memory only by playing a beat, by going back, which rebuilds the clam from beats that it has heard, or on a copy for a forecast, the chart or a fish's figures. Only the loop's clock, the transport buttons and the keys can play a beat, and only those buttons and keys can go back.
 
 The claims name the var, `player.session`, so neither its first value nor the clam's age matters. They rest on three things: all of the clam is in that var, `Memory.after` is the only function that adds to a memory, and no other code acts on a preview. A new task or handler that watched for previews and then wiped the clam would compile. So tests also compare a clam that has sat through previews with one that hasn't, at several ages from 1 to 260 beats, with previews that finish and ones that are cut short.
 
 **Looking ahead, picking and comparing change nothing.** The "Laps ahead" button, the chart's own handlers and the picked cell's panel can only read the var that has the clam. They can't start the loop, make a sound or earn a pearl. Only the panel can change the piece, and only by placing or removing a lantern fish. Space in the chart is handled by the score around it, and does start the loop. As with previews, these claims wouldn't cover a new task that watched the pick, so a test checks the same things.
+
+**Going back never makes a sound, changes the piece, or earns or loses a pearl.** Its code can't reach the speaker, the piece, Undo's history or the pearls, and can't play a beat or start the loop. Undo and Redo can't reach the var that has the clam and its place in the loop. These claims wouldn't cover a new task that watched the playhead, so tests check the same things.
 
 ### Only tested
 
@@ -87,6 +91,7 @@ No proof covers what the page hands to those rules, or what it does with their a
 
 - **The wiring.** Page tests read back the counts table, the suggestion in each scale, the strip, the laps of each kind of lantern fish and a preview's notes, and compare them with figures that were worked out by hand. Others mix previews, edits and settings, and compare each beat and suggestion with a plain model that's given only the notes that were played. A `tested claim` says that every snap gets a new splash.
 - **The chart and the pick.** Page tests read back known figures for three loops, compare the cells and the offers with a plain model as fish are placed and removed, and play twelve laps to see each beat go as charted. They cover each way that a pick is dropped, and a `tested claim` says that a pick is always a cell of a chart that's shown.
+- **Going back, on the page.** Page tests read back known figures as they go back over snaps, across laps and to the start. They cover the button and its key, the pause, a preview, the pick, the mark, the splash, Old trick and Hat trick, and the score's scrolling on a phone.
 - **The picture.** The gap between the shell's lips is measured in Chromium, before and after a snap, and so is which fish swells as a note sounds. Other animations and colors aren't checked.
 - **The sound.** test/sound.py records the built page in Chromium, a beat at a time. It checks that sound reaches the output, the pitch of all 13 notes, the thump, the gulp and the hum, and that two loud loops don't clip. It can't judge whether that sounds good, or how steady the beat is on a real device.
 - **The figures that the rules start from:** each scale's notes, the 128 beats that a note lasts, and how fast the shell opens.
@@ -95,6 +100,8 @@ No proof covers what the page hands to those rules, or what it does with their a
 ### Measured by hand
 
 At the top tempo, with the chart open, a mark and a pick, each beat was scheduled within 11 ms of its place, as it is with the chart hidden. That held with Chromium slowed to a quarter of its speed. But at that speed, dragging the threshold without a pause made some beats up to 150 ms late. No test in the gate times the beat.
+
+To go back, the page keeps every beat that this clam has heard, and the clam as each lap began. With Lagoon, an hour's beats at the top tempo added about 3 MB. Playing a beat or going back a bar then took about 25 ms with the drawing, much as on lap 10.
 
 ## The code
 
