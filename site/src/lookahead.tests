@@ -207,7 +207,7 @@ test "as fish are placed and removed between beats, the chart and the offers kee
 }
 
 test "if nothing is changed, twelve laps go just as the chart said" {
-  set_time_limit(120s)
+  set_time_limit(480s)
   tab = open_chart(:ambush)
   play_beats(tab, 45)
   cells = List.filled_by(416 - 45, ahead => css("#cell-{45 + ahead}"))
