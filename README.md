@@ -57,39 +57,45 @@ So a surprise of 20 means one chance in 20. It snaps past its threshold, which s
 
 ### Proved
 
-These hold for every input, for calls that return. They say nothing of a call that panics, as one would if the count of beats reached 2⁶³.
+These rules hold for every input, unless a call panics, as one would after 2⁶³ beats. The proofs cover the rules themselves. That the page hands them the right piece, beat and settings, and then shows and plays their answers, is only tested. REVIEWS.md lists the known bugs.
 
-- **Predictions use only notes already heard.** A new clam remembers nothing, and a beat's prediction is made from the memory as it was before that beat. Each beat fades that memory by one step, and adds the note that sounded and nothing else. Two tunes that are the same up to a beat get the same prediction for it, whatever comes next.
-- **The counts are true.** Each count in a prediction is the number of times, and the faded total, that the memory has that note after those notes. Points and surprise follow from the counts by the formulas above. The table's rows hold those same counts and points, with one row for each note that's in the scale, remembered or played.
-- **The clam snaps exactly when surprise passes its threshold,** and flinches exactly when it's past half of that but no further. Its openness ends a beat at 0 exactly when it has snapped. A rest, or a note that it takes calmly, opens it further unless it's already wide open.
+- **Predictions use only notes already heard.** A new clam remembers nothing, and each prediction is made from what it remembered before that beat. A beat fades its memory by one step, and adds the note that sounded and nothing else. Two tunes that are the same up to a beat get the same prediction for it, whatever comes next.
+- **The counts are true.** Each says how many times the clam remembers that note after those notes, and what those times have faded to. Points and surprise follow by the formulas above. The table has those same counts and points, with one row for each note that's in the scale, remembered or played.
+- **The clam snaps exactly when surprise passes its threshold,** and flinches exactly when it's past half of that but no further. A beat leaves it shut exactly when it has snapped. A rest, or a note that it takes calmly, opens it further unless it's already wide open.
 - **A beat asks for the right sounds:** the note that the clam heard, a gulp exactly at a flinch, and a thump exactly at a snap, as hard as the shell was wide.
-- **The forecast is what will happen.** For each beat of the coming lap, it's what playing on would give, if nothing is changed.
+- **The strip's columns are what will happen** on each beat of the coming lap, if nothing is changed.
 - **So is the chart.** It has a cell for just the beats to come in its twelve laps. Each has the note, the counts, the surprise and the reaction that playing on would give, and says truly whether a lantern fish visits and whether the clam is left asleep. A row's two figures count its cells. A cell's prediction is the same whatever the tune has on that beat or later.
-- **A lantern fish that's offered for a cell does as promised.** Once it's placed, that note sounds there with the surprise and the reaction that were shown, and the chart says the same. Placing it changes no other beat. Removing one changes no other beat, and leaves the regular fish.
-- **Going back forgets the last four beats, or all of them if there are fewer, and nothing else.** The clam, the strip's dots and the record of snaps that pearls are judged by are then exactly what they were at that beat. That holds however long the loop has played, and whatever was changed on the way.
-- **The beats that you went back over come again,** each with the same note, counts, surprise and reaction, and so the same thump, if the piece has the notes and the threshold that they were played with. That's after any number of presses. The hum, the pause, the preview and the pick are only tested.
-- **A suggestion's visits are counted truly.** They're just the fish's visits to come in the chart's laps, and each goes as playing on would after adding it. Counting the snaps among them, and when the button reads "Added", are only tested.
-- **A suggestion is in the scale of the tune that was forecast, and no note of that scale is less expected** the next time that the loop reaches the mark. Ties go as above. Adding it, as either kind of fish, changes no other beat of the loop. That note then sounds, with the surprise that was promised, and snaps the clam exactly if that was promised too.
+- **A lantern fish that's offered for a cell does as promised.** Once it's placed, that note sounds there with the surprise and the reaction that were shown, and the chart says the same. Placing or removing it changes no other beat's fish, though it can change how the clam takes them. Removing it leaves the beat's regular fish.
+- **Going back forgets the last four beats, or all of them if there are fewer, and nothing else.** The clam, the strip's dots and the snaps that count toward pearls are then exactly what they were at that beat. That holds however long the loop has played, and whatever was changed on the way.
+- **The beats that you went back over go just as they did,** however far back you went, if their notes and the threshold are the same as before. Each has the same counts, surprise, reaction and thump. The hum is only tested.
+- **A suggestion is in the loop's scale, and no note of that scale is less expected** the next time that the loop reaches the mark. Ties go as above. Adding it, as either kind of fish, changes no other beat's fish. If you change nothing else, its first visit has the surprise that was promised, and snaps the clam exactly if that was promised too.
+- **"Will the trick last?" looks at the right visits:** just those to come in the chart's laps, each as it would go after adding the fish. Counting the snaps among them, and when the button reads "Added", are only tested.
 - **A lantern fish comes on the lap that it was added for, and once in every 2, 3 or 4 laps,** as chosen. Its note is never heard there on the other laps. They have the beat's regular fish, or a rest if there's none or it's the same note.
-- **A preview is made of the four beats before the suggestion,** or as many as there have been. Each has the note that the tune has on that beat's own lap. Then comes the suggested note, with a thump exactly if it would snap. The Preview button asks for just that, from the current forecast, for the beat of the panel's suggestion. That the panel has the marked beat's suggestion, and that the preview is then played as asked, are only tested, at all 32 beats.
-- **A stroke's move from one spot to another leaves no holes.** It puts a regular fish where it lands, and on each beat in between, on the row nearest the line, or the higher at a tie. It changes no other beat, and no lantern fish. Following the pointer, the stroke's first fish, trips outside the water and Undo are only tested.
-- **No loop from the menu or a link replaces your own unless you agree.** Telling your own loop from a ready-made one is only tested.
+- **A preview is the four beats before the suggestion, and then the suggested note,** with a thump exactly if it would snap. Near the start of lap 1, there are fewer beats before it. Each has the note that the tune has on that beat's own lap. The Preview button can ask for no other preview than the one for its panel's beat.
+- **A stroke's move from one spot to another skips no beat.** It puts a regular fish where it lands, and on each beat in between, on the row nearest the line, or the higher at a tie. It changes no other beat, and no lantern fish. A fish that lands on a lantern fish's own spot is silent, by the rule above. Following the pointer, the stroke's first fish, trips outside the water and Undo are only tested. Following the pointer is known to go wrong if the score scrolls during a stroke.
+- **Opening a loop doesn't replace your own unless you agree.** Telling your own loop from a ready-made one is only tested, and so is that the menu and links both go through this check. That Undo then brings yours back isn't proved, and is known to fail after 200 more edits.
 
 ### Checked by the compiler
 
-**Previewing never changes the clam, however long it has been listening.** Forecasts and suggestions work on copies. The code that plays a preview can't add a note to any memory, play a beat, or read or write the var that holds the real clam, through any function, even one that's added later. The Preview button's own handler reaches that var only by reading the forecast, and can't start the loop. The tasks that cut a preview short reach it only by reading the count of beats. Anywhere on the page, a note is added to a memory only by playing a beat, by going back, which rebuilds the clam from beats that it has heard, or on a copy for a forecast, the chart or a fish's figures. Only the loop's clock, the transport buttons and the keys can play a beat, and only those buttons and keys can go back.
+The compiler checks what each of these pieces of code can reach, through any function, even one that's added later.
 
-The claims name the var, `player.session`, so neither its first value nor the clam's age matters. They rest on three things: all of the clam is in that var, `Memory.after` is the only function that adds to a memory, and no other code acts on a preview. A new task or handler that watched for previews and then wiped the clam would compile. So tests also compare a clam that has sat through previews with one that hasn't, at several ages from 1 to 260 beats, with previews that finish and ones that are cut short.
+- **Previewing never changes the clam, however long it has been listening.** The code that plays a preview can't reach the clam, teach it a note or play a beat. The Preview button can only read what the clam will do next, and the code that cuts a preview short can only read the count of beats.
+- **The clam learns only from beats that are played.** Only the loop's clock, the transport buttons and the keys can play a beat, and only those buttons and keys can go back. Going back rebuilds the clam from beats that it has heard. The strip, the chart and the suggestions work on copies.
+- **Looking ahead, picking and comparing change nothing.** Showing the chart, the chart itself and the picked cell's panel can only read the clam, and can't make a sound or earn a pearl. Only the panel can change the piece, and only by placing or removing a lantern fish.
+- **Going back never makes a sound, changes the piece, or earns or loses a pearl.** Its code can't play a beat, or reach the speaker, the piece, Undo's history or the pearls.
+- **Undo and Redo can't change the clam or move the loop.**
 
-**Looking ahead, picking and comparing change nothing.** The "Laps ahead" button, the chart's own handlers and the picked cell's panel can only read the var that has the clam. They can't start the loop, make a sound or earn a pearl. Only the panel can change the piece, and only by placing or removing a lantern fish. Space in the chart is handled by the score around it, and does start the loop. As with previews, these claims wouldn't cover a new task that watched the pick, so a test checks the same things.
+These checks leave three things to the tests:
 
-**Going back never makes a sound, changes the piece, or earns or loses a pearl.** Its code can't reach the speaker, the piece, Undo's history or the pearls, and can't play a beat or start the loop. Undo and Redo can't reach the var that has the clam and its place in the loop. These claims wouldn't cover a new task that watched the playhead, so tests check the same things.
+- **That previewing, looking ahead and going back don't start the loop.** They can't use Play's own code, but the compiler would let them start it another way.
+- **That the buttons and keys for going back, Undo, Redo and "Laps ahead" do nothing extra.** The checks cover the code that each one calls, and not the button or the key.
+- **That no other code reacts to a preview, a pick or going back.** New code that watched for previews and then wiped the clam would compile. So tests compare a clam that has sat through previews with one that hasn't, at several ages from 1 to 260 beats, with previews that finish and ones that are cut short.
+
+The checks also assume that all of the clam is in the var `player.session`, and that only `Memory.after` adds to a memory.
 
 ### Only tested
 
-No proof covers what the page hands to those rules, or what it does with their answers.
-
-- **The wiring.** Page tests read back the counts table, the suggestion in each scale, the strip, the laps of each kind of lantern fish and a preview's notes, and compare them with figures that were worked out by hand. Others mix previews, edits and settings, and compare each beat and suggestion with a plain model that's given only the notes that were played. A `tested claim` says that every snap gets a new splash.
+- **The wiring.** Page tests read back the counts table, the suggestion in each scale, the strip, the laps of each kind of lantern fish and a preview's notes at all 32 beats, and compare them with figures that were worked out by hand. Others mix previews, edits and settings, and compare each beat and suggestion with a plain model that's given only the notes that were played. A `tested claim` says that every snap gets a new splash.
 - **The chart and the pick.** Page tests read back known figures for three loops, compare the cells and the offers with a plain model as fish are placed and removed, and play twelve laps to see each beat go as charted. They cover each way that a pick is dropped, and a `tested claim` says that a pick is always a cell of a chart that's shown.
 - **Going back, on the page.** Page tests read back known figures as they go back over snaps, across laps and to the start. They cover the button and its key, the pause, a preview, the pick, the mark, the splash, Old trick and Hat trick, and the score's scrolling on a phone.
 - **The picture.** The gap between the shell's lips is measured in Chromium, before and after a snap, and so is which fish swells as a note sounds. Other animations and colors aren't checked.
