@@ -1,6 +1,8 @@
 import json
-import test_tabs { BrowserTab, css }
-import ./helpers { QuietSpeaker, open_with, riff, saved_piece }
+import test_tabs { BrowserTab, css, open_tab }
+import ./helpers {
+  QuietSpeaker, fish_count, lagoon_code, loop_code, open_with, pick, riff, saved_piece,
+}
 import ./speaker { Speaker }
 
 with test_tabs, Speaker = QuietSpeaker {}
@@ -49,4 +51,23 @@ test "whatever interrupts a drag, one Undo takes back all of it, and nothing els
   expect saved_piece(tab) == before
   tab.press("ctrl+shift+z")
   expect saved_piece(tab) == after
+}
+
+test "Undo brings back a loop that was replaced many edits ago, and Redo goes forward again" {
+  set_time_limit(240s)
+  clicks = each(200, 1000)
+  tab = open_tab("/")
+  tab.click("Bar 1, beat 1: C′")
+  pick(tab, "Loops", "Open water")
+  tab.click("Open it")
+  for _ in 0..clicks { tab.click(css("#spot-5-3")) }
+
+  for _ in 0..clicks + 1 { tab.press("ctrl+z") }
+  expect loop_code(tab) == "major-200-16-83565030135686501356503235321050"
+  tab.click("Undo")
+  expect loop_code(tab) == lagoon_code and tab.is_disabled("Undo")
+
+  for _ in 0..clicks + 1 { tab.press("ctrl+shift+z") }
+  tab.click("Redo")
+  expect fish_count(tab) == 0 and tab.is_disabled("Redo")
 }

@@ -1,5 +1,5 @@
 import json
-import test_tabs { BrowserTab, css, open_blank_tab, wait }
+import test_tabs { BrowserTab, css, open_blank_tab, role, wait }
 import ./notes { Note }
 import ./piece { Piece }
 import ./songs { Song }
@@ -42,6 +42,21 @@ pub fn snaps_charted(tab: BrowserTab) -> List<Text> {
 
 pub fn saved_piece(tab: BrowserTab) -> Piece {
   json.decode<Piece>(tab.stored(:local, "clam.piece") else panic("nothing is saved"))
+}
+
+// The end of the loop's link in Share.
+pub fn loop_code(tab: BrowserTab) -> Text {
+  tab.click("Share")
+  address = tab.value("Link")
+  tab.click("Close")
+  address.cut('=').1 else panic("the link has no code")
+}
+
+pub const lagoon_code = "major-200-16-13565030135686501356503235321050"
+
+pub fn pick(tab: BrowserTab, menu: Str, item: Str) {
+  tab.click(role(:button, menu))
+  tab.click(role(:menuitem, item))
 }
 
 pub const silence = ".... .... .... .... .... .... .... ...."

@@ -1,15 +1,10 @@
 import test_tabs { BrowserTab, css, open_tab, role, wait }
 import ./helpers {
-  QuietSpeaker, caption, fish_count, has_fish, open_with, play_beats, played, riff,
+  QuietSpeaker, caption, fish_count, has_fish, open_with, pick, play_beats, played, riff,
 }
 import ./speaker { Speaker }
 
 with test_tabs, Speaker = QuietSpeaker {}
-
-fn pick(tab: BrowserTab, menu: Str, item: Str) {
-  tab.click(role(:button, menu))
-  tab.click(role(:menuitem, item))
-}
 
 test "a bar's menu copies it, repeats it and clears it" {
   tab = open_with(".... .... .... .... .... .... .... 1.5.")
