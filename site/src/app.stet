@@ -1,3 +1,4 @@
+import extra/undo
 import widgets/dialog
 import widgets/toasts
 import widgets/tooltips
@@ -44,6 +45,9 @@ claim before player.open(piece) {
 }
 
 claim never uses editor.replace_piece except [player.open, editor.change, editor.continue_drag]
+
+// Undo's steps are thrown away only when the saved loop is changed from outside.
+claim never uses undo.History.clear except [editor.saved]
 
 view Page() {
   <main class="reef dark" class.charted={lookahead.is_shown} on.keydown={commands.press(event)}>

@@ -10,6 +10,9 @@ import ./tune { Tune }
 
 var history = undo.History<Piece>.new(200)
 
+// No step is ever forgotten to make room. A test can only try so many, and this covers the rest.
+tested claim @history.max_steps >= Size.max_items()
+
 // If another tab changes the piece, undoing here would erase that work.
 live saved = storage.slot("clam.piece", Song.lagoon.piece(), on.outside_change: @history.clear())
 

@@ -1,4 +1,5 @@
 import json
+import random
 import test_tabs { BrowserTab, css, open_tab }
 import ./helpers {
   QuietSpeaker, fish_count, lagoon_code, loop_code, open_with, pick, riff, saved_piece,
@@ -70,4 +71,52 @@ test "Undo brings back a loop that was replaced many edits ago, and Redo goes fo
   for _ in 0..clicks + 1 { tab.press("ctrl+shift+z") }
   tab.click("Redo")
   expect fish_count(tab) == 0 and tab.is_disabled("Redo")
+}
+
+// Opens a loop, or changes a bar, the scale or a fish. That may leave the piece as it was.
+fn edit_at_random(tab: BrowserTab, edit dice: random.Rng) {
+  match dice.below(12) {
+    0 => {
+      pick(tab, "Loops", Song.all[dice.below(Song.all.size)].title)
+      if tab.is_visible("Open it") { tab.click("Open it") }
+    }
+    1 => pick(
+      tab,
+      "Bar {dice.below(8) + 1}",
+      ["Copy to every bar", "Clear this bar"][dice.below(2)],
+    )
+    2 => tab.type("Scale", ["Major", "Minor", "Hijaz"][dice.below(3)])
+    else => tab.click(css("#spot-{dice.below(32)}-{dice.below(8)}"))
+  }
+}
+
+test "Undo goes back through every version of a long sitting, and Redo forward through them" {
+  set_time_limit(240s)
+  var dice = random.new(1)
+  tab = open_with(riff)
+  var versions: List<Piece> = [saved_piece(tab)]
+  while versions.size < 250 {
+    if versions.size > 1 and dice.below(10) == 0 {
+      tab.click("Undo")
+      _ = versions.pop()
+      expect saved_piece(tab) == versions.last()
+    } else {
+      edit_at_random(tab, edit dice)
+      piece = saved_piece(tab)
+      if piece != versions.last() { versions.push(piece) }
+    }
+  }
+
+  for version in reverse versions[..versions.size - 1] {
+    tab.press("ctrl+z")
+    expect saved_piece(tab) == version
+  }
+
+  expect tab.is_disabled("Undo")
+  for version in versions[1..] {
+    tab.press("ctrl+shift+z")
+    expect saved_piece(tab) == version
+  }
+
+  expect tab.is_disabled("Redo")
 }
