@@ -21,6 +21,8 @@ It's written in Stet, whose web pages are experimental. It has been tried only i
 
 There are five pearls to earn, four loops to start from, and a link to share yours. Your loop and your pearls are saved in the browser. The clam isn't, so each visit, and each loop that you open, begins with a new one at lap 1. Only one loop is saved, so the page asks before another replaces yours. Undo brings it back until you leave the page, or change the loop in another tab. To keep any other loop, keep its link.
 
+Undo goes back through every step since you came to the page, however many there are, and Redo goes forward through them again. Leaving the page, or changing the loop in another tab, ends that.
+
 The Old trick pearl is for repeating a snap, with the same note on the same beat. It needs a lap without that snap in between, whether or not the note was played on that lap.
 
 Links have a limit. One that's cut off just before a lantern fish's part still opens, with no warning, and lacks that fish and any later lantern fish.
@@ -73,7 +75,7 @@ These rules hold for every input, unless a call panics, as one would after 2‚Å∂¬
 - **A lantern fish comes on the lap that it was added for, and once in every 2, 3 or 4 laps,** as chosen. Its note is never heard there on the other laps. They have the beat's regular fish, or a rest if there's none or it's the same note.
 - **A preview is the four beats before the suggestion, and then the suggested note,** with a thump exactly if it would snap. Near the start of lap 1, there are fewer beats before it. Each has the note that the tune has on that beat's own lap. The Preview button can ask for no other preview than the one for its panel's beat.
 - **A stroke's move from one spot to another skips no beat.** It puts a regular fish where it lands, and on each beat in between, on the row nearest the line, or the higher at a tie. It changes no other beat, and no lantern fish. A fish that lands on a lantern fish's own spot is silent, by the rule above. Following the pointer, the stroke's first fish, trips outside the water and Undo are only tested. Following the pointer is known to go wrong if the score scrolls during a stroke.
-- **Opening a loop doesn't replace your own unless you agree.** Telling your own loop from a ready-made one is only tested, and so is that the menu and links both go through this check. That Undo then brings yours back isn't proved, and is known to fail after 200 more edits.
+- **Opening a loop doesn't replace your own unless you agree.** Telling your own loop from a ready-made one is only tested, and so is that the menu and links both go through this check. That Undo then brings yours back is only tested too.
 
 ### Checked by the compiler
 
@@ -84,6 +86,7 @@ The compiler checks what each of these pieces of code can reach, through any fun
 - **Looking ahead, picking and comparing change nothing.** Showing the chart, the chart itself and the picked cell's panel can only read the clam, and can't make a sound or earn a pearl. Only the panel can change the piece, and only by placing or removing a lantern fish.
 - **Going back never makes a sound, changes the piece, or earns or loses a pearl.** Its code can't play a beat, or reach the speaker, the piece, Undo's history or the pearls.
 - **Undo and Redo can't change the clam or move the loop.**
+- **Undo's history is cleared only when the saved loop is changed from outside the page.**
 
 These checks leave three things to the tests:
 
@@ -98,6 +101,7 @@ The checks also assume that all of the clam is in the var `player.session`, and 
 - **The wiring.** Page tests read back the counts table, the suggestion in each scale, the strip, the laps of each kind of lantern fish and a preview's notes at all 32 beats, and compare them with figures that were worked out by hand. Others mix previews, edits and settings, and compare each beat and suggestion with a plain model that's given only the notes that were played. A `tested claim` says that every snap gets a new splash.
 - **The chart and the pick.** Page tests read back known figures for three loops, compare the cells and the offers with a plain model as fish are placed and removed, and play twelve laps to see each beat go as charted. They cover each way that a pick is dropped, and a `tested claim` says that a pick is always a cell of a chart that's shown.
 - **Going back, on the page.** Page tests read back known figures as they go back over snaps, across laps and to the start. They cover the button and its key, the pause, a preview, the pick, the mark, the splash, Old trick and Hat trick, and the score's scrolling on a phone.
+- **Undo.** Page tests bring back a replaced loop after 1,000 edits, and go back and forth through every version of a long random sitting. A `tested claim` says that the history has room for as many steps as a list can hold.
 - **The picture.** The gap between the shell's lips is measured in Chromium, before and after a snap, and so is which fish swells as a note sounds. Other animations and colors aren't checked.
 - **The sound.** test/sound.py records the built page in Chromium, a beat at a time. It checks that sound reaches the output, the pitch of all 13 notes, the thump, the gulp and the hum, and that two loud loops don't clip. It can't judge whether that sounds good, or how steady the beat is on a real device.
 - **The figures that the rules start from:** each scale's notes, the 128 beats that a note lasts, and how fast the shell opens.

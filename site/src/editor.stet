@@ -8,7 +8,7 @@ import ./songs { Song }
 import ./stroke { Spot, extend_stroke }
 import ./tune { Tune }
 
-var history = undo.History<Piece>.new(200)
+var history = undo.History<Piece>.new(Size.max_items())
 
 // No step is ever forgotten to make room. A test can only try so many, and this covers the rest.
 tested claim @history.max_steps >= Size.max_items()
