@@ -12,13 +12,14 @@ import math
 import os
 import queue
 import re
-import shutil
 import subprocess
 import sys
 import tempfile
 import threading
 import unittest
 from pathlib import Path
+
+from chromium import chromium_command
 
 SITE = Path(os.environ["SITE"])
 MICROPHONE = Path(__file__).with_name("microphone.js")
@@ -56,15 +57,6 @@ class Studio(http.server.SimpleHTTPRequestHandler):
 
     def log_message(self, *_):
         pass
-
-
-def chromium_command(profile, address):
-    names = [os.environ.get("CHROME_PATH", ""), "chromium", "chromium-browser", "google-chrome"]
-    program = next(filter(None, map(shutil.which, names)), None) or sys.exit("Chromium isn't on the PATH.")
-    flags = ["--headless", "--disable-gpu", "--disable-background-networking", f"--user-data-dir={profile}"]
-    if os.environ.get("STET_NO_BROWSER_SANDBOX") == "1":
-        flags.append("--no-sandbox")
-    return [program, *flags, address]
 
 
 def record(presses, fish="", scale="major", threshold=16):
