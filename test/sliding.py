@@ -7,6 +7,7 @@ import functools
 import http.server
 import json
 import os
+import random
 import subprocess
 import tempfile
 import threading
@@ -145,6 +146,48 @@ class Sliding(unittest.TestCase):
 
                 step, _ = place(tab.run("pressed.id"))
                 self.expect_one_step(with_fish([step], 6))
+
+    def press_during_a_slide(self, dice, row):
+        """Starts a slide either way, in a window of any narrow width, and presses the mouse on the way."""
+        tab = self.tab
+        width = dice.randrange(360, 1000)
+        tab.visit(width)
+        for _ in range(dice.choice([4, 32])):
+            tab.press('[aria-label="Play one beat"]')
+        time.sleep(0.6)
+
+        x, y = dice.randrange(150, width - 120), tab.middle(row)[1]
+        tab.mouse("Moved", x, y, False)
+        start = tab.run("score.scrollLeft")
+        tab.press('[aria-label="Play one beat"]')
+        tab.wait_for_slide(start, dice.randrange(1, 40))
+        tab.mouse("Pressed", x, y, True)
+        time.sleep(dice.uniform(0.05, 0.4))
+        return x, y
+
+    def test_a_click_or_a_stroke_changes_what_it_would_if_the_score_were_still(self):
+        tab, dice = self.tab, random.Random(1)
+        for beats in [0, 0, 0, 0, -2, -1, 1, 2]:
+            with self.subTest(beats=beats):
+                # Lagoon has no fish on these two rows, so a click adds one.
+                degree = dice.choice([3, 6])
+                x, y = self.press_during_a_slide(dice, f"spot-0-{degree}")
+                x += 32 * beats
+                if beats:
+                    tab.mouse("Moved", x, y, True)
+                tab.mouse("Released", x, y, False)
+
+                first, _ = place(tab.run("pressed.id"))
+                last = first + beats
+                self.expect_one_step(with_fish(range(min(first, last), max(first, last) + 1), degree))
+
+    def test_a_click_in_the_strip_marks_the_beat_that_was_pressed(self):
+        tab, dice = self.tab, random.Random(2)
+        for _ in range(3):
+            x, y = self.press_during_a_slide(dice, "moment-0")
+            tab.mouse("Released", x, y, False)
+            marked = tab.run("document.querySelector('.moment[aria-pressed=true]')?.id")
+            self.assertEqual(marked, tab.run("pressed.id"))
 
 
 if __name__ == "__main__":
