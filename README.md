@@ -13,6 +13,7 @@ It's written in Stet, whose web pages are experimental. It has been tried only i
 
 - **Press Play,** or Space. Click in the water to add, move or remove a fish, or drag the mouse to draw several. Each bar's menu copies or clears it.
 - **Draw as fast as you like.** Each beat that a stroke jumps over gets a regular fish, on the row nearest the straight line, or the higher row at a tie. Those fish don't sound as they're drawn. A stroke replaces regular fish, leaves lantern fish alone, and is one step for Undo. Nothing is filled in across a trip outside the water, and the note names beside it count as outside.
+- **In a narrow window, the score slides along to follow the playhead.** Pressing on it stops a slide where it is, so a click changes just the spot that was under the mouse as its button went down.
 - **Watch the Surprise strip.** A column is how surprising that beat will be next time, and a dot is how surprising it was last time. Above the dashed line, the clam snaps. As the legend says, green is calm, yellow is a flinch and red is a snap.
 - **Click a beat in that strip to mark it.** The page suggests the note of the scale that the clam least expects there. Preview it, or add it.
 - **A trick wears off,** so add it as a lantern fish, which visits on only one lap in 2, 3 or 4. It first comes the next time that the loop reaches its beat. A beat has room for one lantern fish, so adding another suggestion there replaces it.
@@ -102,6 +103,7 @@ The checks also assume that all of the clam is in the var `player.session`, and 
 - **The chart and the pick.** Page tests read back known figures for three loops, compare the cells and the offers with a plain model as fish are placed and removed, and play twelve laps to see each beat go as charted. They cover each way that a pick is dropped, and a `tested claim` says that a pick is always a cell of a chart that's shown.
 - **Going back, on the page.** Page tests read back known figures as they go back over snaps, across laps and to the start. They cover the button and its key, the pause, a preview, the pick, the mark, the splash, Old trick and Hat trick, and the score's scrolling on a phone.
 - **Undo.** Page tests bring back a replaced loop after 1,000 edits, and go back and forth through every version of a long random sitting. A `tested claim` says that the history has room for as many steps as a list can hold.
+- **The mouse on a sliding score.** test/sliding.py clicks, draws and marks in Chromium, in real time, at various widths and moments of a slide.
 - **The picture.** The gap between the shell's lips is measured in Chromium, before and after a snap, and so is which fish swells as a note sounds. Other animations and colors aren't checked.
 - **The sound.** test/sound.py records the built page in Chromium, a beat at a time. It checks that sound reaches the output, the pitch of all 13 notes, the thump, the gulp and the hum, and that two loud loops don't clip. It can't judge whether that sounds good, or how steady the beat is on a real device.
 - **The figures that the rules start from:** each scale's notes, the 128 beats that a note lasts, and how fast the shell opens.
@@ -115,7 +117,7 @@ To go back, the page keeps every beat that this clam has heard, and the clam as 
 
 ## The code
 
-It's all in site/src, with each file's tests and styles beside it. The test of the sound is in test/.
+It's all in site/src, with each file's tests and styles beside it. The tests of the sound and of the sliding score are in test/.
 
 | Part | Files |
 |-|-|

@@ -1,4 +1,5 @@
 // The ruler, the water, the gauge and the chart, which scroll sideways together on a narrow screen.
+import browser
 import ./commands
 import ./gauge { Gauge }
 import ./laps { LapsAhead }
@@ -10,6 +11,9 @@ import ./water { Water }
 
 // A beat's width in pixels whenever the score has to scroll.
 const narrowest_beat = 32
+
+// As in score.css. Not measuring the score there lets most page tests do without Chromium.
+const whole_score_fits = "(width >= 1120px)"
 
 // While this runs, the score stays where the player put it.
 action hold_still() {
@@ -29,6 +33,13 @@ task follow_playhead {
   }
 }
 
+// A slide that went on would carry other beats under a pointer that has just been pressed.
+fn stop_sliding() {
+  if Window.matches_media(whole_score_fits) { return }
+  score = document.get_element_by_id("score") else return
+  score.scroll_to(left: score.scroll_left, behavior: :instant)
+}
+
 pub view Score() {
   <div
     id="score"
@@ -37,7 +48,11 @@ pub view Score() {
     on.wheel={hold_still()}
     on.keydown={hold_still()}
   >
-    <div class="sheet" style.--beats-width="{tune.step_count * narrowest_beat}px">
+    <div
+      class="sheet"
+      style.--beats-width="{tune.step_count * narrowest_beat}px"
+      on.pointerdown={stop_sliding()}
+    >
       <Ruler/>
       <div on.keydown={commands.take_space(event)}>
         <Water/>
