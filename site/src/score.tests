@@ -1,5 +1,9 @@
 import test_tabs { BrowserTab, becomes_true, css, open_tab, wait }
-import ./helpers { QuietSpeaker, has_fish, lagoon_code, loop_code, open_with, play_beats, riff }
+import ./helpers {
+  QuietSpeaker, fish_count, has_fish, lagoon_code, loop_code, open_with, play_beats, riff,
+  saved_piece,
+}
+import ./songs
 import ./speaker { Speaker }
 
 with test_tabs, Speaker = QuietSpeaker {}
@@ -80,4 +84,105 @@ test "a slow stroke on a playing loop draws only where the mouse went" {
   expect loop_code(tab) == "major-200-16-88885030135686501356503235321050"
   tab.click("Undo")
   expect loop_code(tab) == lagoon_code
+}
+
+// Holds the mouse on a spot for a lap and a half, and sees that the water stays where it was.
+fn check_held_still(tab: BrowserTab, spot: Str, key: Str? = none) {
+  (x, y) = middle_of(tab, spot)
+  point_to(tab, x, y)
+  tab.pointer_down()
+  water = tab.bounding_box(css(".water"))
+  if key is some(pressed) { tab.press(pressed) }
+  for _ in 0..12 {
+    wait(1s)
+    expect tab.bounding_box(css(".water")) == water
+  }
+
+  tab.pointer_up()
+  expect has_fish(tab, spot) and fish_count(tab) == 32
+  expect saved_piece(tab).tune.beats.count(beat => beat.fish == 1) == 1
+}
+
+test "the water never moves under a held mouse, in any window, however the loop was started" {
+  set_time_limit(240s)
+  (width, is_playing) = each((390, true), (800, false), (1100, true))
+  tab = open_with(riff)
+  tab.resize(width, 800)
+  tab.set_frame_rate(4)
+  if is_playing { tab.click("Play") }
+  check_held_still(tab, "Bar 1, beat 3: D", key: if is_playing { none } else { "space" })
+  expect tab.is_visible("Pause")
+}
+
+// A page that's scrolled to its end moves when it gets shorter.
+test "the water never moves under a held mouse, even if a panel below it goes" {
+  set_time_limit(240s)
+  is_playing = each(true, false)
+  tab = open_with(riff)
+  tab.set_frame_rate(4)
+  tab.click("Laps ahead")
+  tab.click(css("#cell-20"))
+  if is_playing { tab.click("Play") }
+  tab.scroll_by(css("#cell-20"), 0.0, 240.0)
+  check_held_still(tab, "Bar 1, beat 3: D", key: if is_playing { none } else { "space" })
+  expect tab.count(css(".lanterns")) == 0
+}
+
+fn shows_playhead(tab: BrowserTab) -> Bool { is_on_phone_screen(tab, css(".moment.lit")) }
+
+test "within ten seconds of letting go the score follows again, even when a bar takes three" {
+  set_time_limit(240s)
+  held = each(200ms, 1200ms, 2200ms, 10200ms)
+  tab = open_with(riff)
+  tab.resize(390, 800)
+  tab.set_frame_rate(4)
+  tab.type("Tempo", "80")
+  tab.click("Play")
+  tab.point_at("Bar 1, beat 3: D", 5.0, 5.0)
+  tab.pointer_down()
+  wait(held)
+  tab.pointer_up()
+  wait(7500ms)
+  expect scrolled(tab) == 0.0
+
+  // A slide takes most of the last second.
+  wait(1500ms)
+  for _ in 0..5 {
+    expect shows_playhead(tab)
+    wait(1s)
+  }
+}
+
+test "a paused score stays where it was after a click" {
+  set_time_limit(120s)
+  tab = open_with(riff)
+  tab.resize(390, 800)
+  tab.set_frame_rate(4)
+  tab.scroll_by("Bar 1, beat 3: D", 400.0, 0.0)
+  tab.click("Bar 5, beat 1: D")
+  wait(12s)
+  expect scrolled(tab) == 400.0
+}
+
+test "a score that's scrolled by wheel or finger stays for eight seconds, and to the bar's end" {
+  set_time_limit(240s)
+  tab = open_with(riff)
+  tab.resize(390, 800)
+  tab.set_frame_rate(4)
+  tab.type("Tempo", "80")
+  tab.click("Play")
+  wait(2s)
+  if each(true, false) {
+    tab.scroll_by("Bar 1, beat 3: D", 100.0, 0.0)
+  } else {
+    tab.finger_down(css(".water"), 300.0, 50.0)
+    tab.finger_move(css(".water"), 200.0, 50.0)
+    tab.finger_up()
+  }
+
+  left = scrolled(tab)
+  wait(9500ms)
+  expect 0.0 < left < 128.0 and scrolled(tab) == left
+  wait(1s)
+  expect scrolled(tab) == 512.0 and saved_piece(tab).tune.beats == songs.bars(riff)
 }
