@@ -205,3 +205,15 @@ test "the tune outlasts a reload, and Undo can't erase another tab's work" {
   tab.reload()
   expect fish_count(tab) == 2
 }
+
+test "starting the loop with Space during a stroke leaves the stroke's first fish" {
+  set_time_limit(120s)
+  tab = open_with(silence)
+  point_at(tab, "Bar 1, beat 1: C")
+  tab.pointer_down()
+  point_at(tab, "Bar 1, beat 3: C")
+  tab.press("space")
+  tab.pointer_up()
+  expect tab.is_visible("Pause")
+  expect saved_piece(tab).tune.beats == songs.bars("111. .... .... .... .... .... .... ....")
+}
