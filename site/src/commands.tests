@@ -82,3 +82,22 @@ test "the help opens and closes" {
   tab.press("escape")
   expect not tab.is_visible("Play or pause")
 }
+
+test "a key that plays, steps or mutes doesn't change what a held click does" {
+  set_time_limit(120s)
+  tab = open_with(silence)
+  tab.click("Laps ahead")
+  for target in [css("#spot-5-3"), css("#moment-9"), css("#cell-70")] {
+    for key in ["n", "b", "m", "space"] {
+      was_pressed = tab.attribute(target, "aria-pressed") == "true"
+      tab.point_at(target, 5.0, 5.0)
+      tab.pointer_down()
+      tab.press(key)
+      tab.pointer_up()
+
+      // Going back drops a pick, which the click then makes again.
+      is_pressed = not was_pressed or (key == "b" and target == css("#cell-70"))
+      expect tab.attribute(target, "aria-pressed") == "{is_pressed}"
+    }
+  }
+}
