@@ -43,3 +43,8 @@ pub fn take_space(event: KeyEvent) {
   event.prevent_default()
   if not event.repeat { player.toggle() }
 }
+
+// Letting go of Space would click a button that the mouse is holding down.
+pub fn take_space_release(event: KeyEvent) {
+  if event.key == " " { event.prevent_default() }
+}

@@ -54,7 +54,7 @@ pub view Score() {
       on.pointerdown={stop_sliding()}
     >
       <Ruler/>
-      <div on.keydown={commands.take_space(event)}>
+      <div on.keydown={commands.take_space(event)} on.keyup={commands.take_space_release(event)}>
         <Water/>
         <Gauge/>
         if lookahead.is_shown { <LapsAhead/> }
