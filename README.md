@@ -13,7 +13,7 @@ It's written in Stet, whose web pages are experimental. It has been tried only i
 
 - **Press Play,** or Space. Click in the water to add, move or remove a fish, or drag the mouse to draw several. Each bar's menu copies or clears it.
 - **Draw as fast as you like.** Each beat that a stroke jumps over gets a regular fish, on the row nearest the straight line, or the higher row at a tie. Those fish don't sound as they're drawn. A stroke replaces regular fish, leaves lantern fish alone, and is one step for Undo. Nothing is filled in across a trip outside the water, and the note names beside it count as outside.
-- **In a narrow window, the score slides along to follow the playhead.** Pressing on it stops a slide where it is, so a click changes just the spot that was under the mouse as its button went down.
+- **In a narrow window, the score slides along to follow the playhead.** Pressing on it stops a slide where it is, so a click changes just the spot that was under the mouse as its button went down. While you hold the mouse down in the water, for however long, the score doesn't move by itself, so a click or a stroke changes the same fish whether the loop is playing or paused. Eight seconds after you let go, a playing loop's score catches up. After the wheel, a finger, a key or any other press in the score, it waits eight seconds, and then for the next bar.
 - **Watch the Surprise strip.** A column is how surprising that beat will be next time, and a dot is how surprising it was last time. Above the dashed line, the clam snaps. As the legend says, green is calm, yellow is a flinch and red is a snap.
 - **Click a beat in that strip to mark it.** The page suggests the note of the scale that the clam least expects there. Preview it, or add it.
 - **A trick wears off,** so add it as a lantern fish, which visits on only one lap in 2, 3 or 4. It first comes the next time that the loop reaches its beat. A beat has room for one lantern fish, so adding another suggestion there replaces it.
@@ -75,7 +75,7 @@ These rules hold for every input, unless a call panics, as one would after 2‚Å∂¬
 - **"Will the trick last?" looks at the right visits:** just those to come in the chart's laps, each as it would go after adding the fish. Counting the snaps among them, and when the button reads "Added", are only tested.
 - **A lantern fish comes on the lap that it was added for, and once in every 2, 3 or 4 laps,** as chosen. Its note is never heard there on the other laps. They have the beat's regular fish, or a rest if there's none or it's the same note.
 - **A preview is the four beats before the suggestion, and then the suggested note,** with a thump exactly if it would snap. Near the start of lap 1, there are fewer beats before it. Each has the note that the tune has on that beat's own lap. The Preview button can ask for no other preview than the one for its panel's beat.
-- **A stroke's move from one spot to another skips no beat.** It puts a regular fish where it lands, and on each beat in between, on the row nearest the line, or the higher at a tie. It changes no other beat, and no lantern fish. A fish that lands on a lantern fish's own spot is silent, by the rule above. Following the pointer, the stroke's first fish, trips outside the water and Undo are only tested. Following the pointer is known to go wrong if the score scrolls during a stroke.
+- **A stroke's move from one spot to another skips no beat.** It puts a regular fish where it lands, and on each beat in between, on the row nearest the line, or the higher at a tie. It changes no other beat, and no lantern fish. A fish that lands on a lantern fish's own spot is silent, by the rule above. Following the pointer, the stroke's first fish, trips outside the water and Undo are only tested.
 - **Opening a loop doesn't replace your own unless you agree.** Telling your own loop from a ready-made one is only tested, and so is that the menu and links both go through this check. That Undo then brings yours back is only tested too.
 
 ### Checked by the compiler
@@ -103,7 +103,7 @@ The checks also assume that all of the clam is in the var `player.session`, and 
 - **The chart and the pick.** Page tests read back known figures for three loops, compare the cells and the offers with a plain model as fish are placed and removed, and play twelve laps to see each beat go as charted. They cover each way that a pick is dropped, and a `tested claim` says that a pick is always a cell of a chart that's shown.
 - **Going back, on the page.** Page tests read back known figures as they go back over snaps, across laps and to the start. They cover the button and its key, the pause, a preview, the pick, the mark, the splash, Old trick and Hat trick, and the score's scrolling on a phone.
 - **Undo.** Page tests bring back a replaced loop after 1,000 edits, and go back and forth through every version of a long random sitting. A `tested claim` says that the history has room for as many steps as a list can hold.
-- **The mouse on a sliding score.** test/sliding.py clicks, draws and marks in Chromium, in real time, at various widths and moments of a slide.
+- **The mouse on a sliding score.** test/sliding.py clicks, draws and marks in Chromium, in real time, at various widths and moments of a slide. Page tests see that the water stays put under a held mouse, and when the score follows again.
 - **The picture.** The gap between the shell's lips is measured in Chromium, before and after a snap, and so is which fish swells as a note sounds. Other animations and colors aren't checked.
 - **The sound.** test/sound.py records the built page in Chromium, a beat at a time. It checks that sound reaches the output, the pitch of all 13 notes, the thump, the gulp and the hum, and that two loud loops don't clip. It can't judge whether that sounds good, or how steady the beat is on a real device.
 - **The figures that the rules start from:** each scale's notes, the 128 beats that a note lasts, and how fast the shell opens.

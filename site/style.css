@@ -41,7 +41,6 @@ body {
 .reef {
   display: flex;
   flex-direction: column;
-  min-height: 100dvh;
   overflow-x: clip;
   color: var(--foam);
   background: linear-gradient(#0b7892, #0a5f82 14rem, #0a4a6e 26rem);

@@ -50,7 +50,12 @@ claim never uses editor.replace_piece except [player.open, editor.change, editor
 claim never uses undo.History.clear except [editor.saved]
 
 view Page() {
-  <main class="reef dark" class.charted={lookahead.is_shown} on.keydown={commands.press(event)}>
+  <main
+    class="reef dark"
+    class.charted={lookahead.is_shown}
+    style.min-height="max(100dvh, {score.least_page_height}px)"
+    on.keydown={commands.press(event)}
+  >
     <Toolbar/>
     <Score/>
     <Seabed>

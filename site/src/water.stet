@@ -5,6 +5,7 @@ import ./notes { Note, degree_count }
 import ./plan
 import ./player
 import ./preview
+import ./score
 import ./speaker
 import ./stroke { Spot }
 import ./tune { beats_per_bar, next_arrival, place_name, step_count }
@@ -15,6 +16,8 @@ data Press { last: Spot, is_stroke: Bool = false, is_in_water: Bool = true }
 
 var press: Press? = none
 
+pub live is_pressed = @press is not none
+
 // A stroke that ends where it began is followed by a click, which mustn't remove what it drew.
 var has_just_drawn = false
 
@@ -24,6 +27,7 @@ var cursor = Spot { step: 0, degree: 0 }
 task release_press {
   loop {
     await Window.wait_for(["pointerup", "pointercancel", "blur", "contextmenu"])
+    if @is_pressed { score.hold_after_press() }
     @press = none
   }
 }
