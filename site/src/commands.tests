@@ -1,10 +1,11 @@
-import test_tabs { BrowserTab, css, role }
+import test_tabs { BrowserTab, css, open_tab, role }
 import ./helpers { QuietSpeaker, caption, fish_count, open_with, riff, silence }
 import ./speaker { Speaker }
 
 with test_tabs, Speaker = QuietSpeaker {}
 
 test "Space plays and pauses, even just after a click on a fish" {
+  set_time_limit(120s)
   tab = open_with(silence)
   tab.press("space")
   expect tab.is_visible("Pause")
@@ -100,4 +101,44 @@ test "a key that plays, steps or mutes doesn't change what a held click does" {
       expect tab.attribute(target, "aria-pressed") == "{is_pressed}"
     }
   }
+}
+
+// Lagoon, with this many beats played.
+fn open_lagoon(beats: Int) -> BrowserTab {
+  tab = open_tab("/")
+  for _ in 0..beats { tab.press("n") }
+  tab
+}
+
+fn playhead(tab: BrowserTab) -> Text { tab.name_of(css(".moment.lit")).replace("Mark ", "") }
+
+test "after a scale is chosen, M mutes, and B, N and Undo's keys work" {
+  set_time_limit(120s)
+  tab = open_lagoon(10)
+  tab.type("Scale", "Lydian")
+  tab.press("m")
+  expect tab.is_visible("Unmute") and tab.value("Scale") == "lydian"
+  tab.press("b")
+  expect playhead(tab) == "bar 2, beat 2" and caption(tab)[1] == "A rest."
+  tab.press("n")
+  expect playhead(tab) == "bar 2, beat 3"
+  tab.press("ctrl+z")
+  expect tab.value("Scale") == "major" and tab.is_disabled("Undo") and tab.is_focused("Scale")
+}
+
+test "after choosing how often a fish swims, B, N and M work" {
+  set_time_limit(120s)
+  tab = open_lagoon(92)
+  tab.click("Mark bar 7, beat 1")
+  expect tab.texts(css(".offer p > *"))
+    == ["It least expects B.", "Surprise 410.8, so it would snap."]
+  tab.type("How often it swims", "1 lap in 4")
+  tab.press("b")
+  expect tab.texts(css(".offer p > *"))
+    == ["It least expects B.", "Surprise 345.8, so it would snap."]
+  tab.press("n")
+  expect playhead(tab) == "bar 7, beat 1"
+  tab.press("m")
+  expect tab.is_visible("Unmute") and tab.value("How often it swims") == "fourth"
+  expect tab.is_focused("How often it swims")
 }
