@@ -142,3 +142,40 @@ test "after choosing how often a fish swims, B, N and M work" {
   expect tab.is_visible("Unmute") and tab.value("How often it swims") == "fourth"
   expect tab.is_focused("How often it swims")
 }
+
+const fields = ["Scale", "How often it swims", "Tempo", "Threshold"]
+
+// What the page shows after each shortcut but Space, with the focus on this control.
+fn screens_after_keys(control: Str) -> List<Text> {
+  tab = open_tab("/", browser: control)
+  tab.click("Mark bar 7, beat 1")
+  expect tab.texts(css("select, input")).size == fields.size
+  tab.type("Scale", "Lydian")
+  tab.focus(control)
+
+  // On the way back through the list, there's nothing to redo and no beat to go back over.
+  var screens = List<Text>()
+  for command in commands + commands.reversed() {
+    if command.id == :play { continue }
+    tab.press(command.keys.replace("mod", "ctrl"))
+    expect tab.is_focused(control)
+    screens.push(tab.screen())
+  }
+
+  screens
+}
+
+test "each shortcut does just the same in any field as it does on a button" {
+  set_time_limit(120s)
+  expect screens_after_keys(fields[each(0..fields.size)]) == screens_after_keys("Laps ahead")
+}
+
+test "Space and the arrow keys work a dropdown, and its open list takes the letters" {
+  set_time_limit(120s)
+  tab = open_tab("/")
+  tab.press_in("Scale", "down")
+  expect tab.value("Scale") == "lydian"
+  for key in ["space", "m", "enter"] { tab.press(key) }
+  expect tab.value("Scale") == "minor" and tab.is_visible("Mute")
+  expect tab.is_visible(role(:button, "Play"))
+}
