@@ -12,6 +12,7 @@ It's written in Stet, whose web pages are experimental. It has been tried only i
 ## How to play
 
 - **Press Play,** or Space. Click in the water to add, move or remove a fish, or drag the mouse to draw several. Each bar's menu copies or clears it.
+- **M mutes, N plays one beat and B goes back a bar.** They and the keys for Undo and Redo do just that in a dropdown whose list is closed, and it keeps the focus. Space and the arrow keys work the dropdown, and an open list takes every key. Space on a button outside the water, the strip and the chart presses that button.
 - **Draw as fast as you like.** Each beat that a stroke jumps over gets a regular fish, on the row nearest the straight line, or the higher row at a tie. Those fish don't sound as they're drawn. A stroke replaces regular fish, leaves lantern fish alone, and is one step for Undo. Nothing is filled in across a trip outside the water, and the note names beside it count as outside.
 - **In a narrow window, the score slides along to follow the playhead.** Pressing on it stops a slide where it is, so a click changes just the spot that was under the mouse as its button went down. While you hold the mouse down in the water, for however long, the score doesn't move by itself, so a click or a stroke changes the same fish whether the loop is playing or paused. Eight seconds after you let go, a playing loop's score catches up. After the wheel, a finger, a key or any other press in the score, it waits eight seconds, and then for the next bar.
 - **Watch the Surprise strip.** A column is how surprising that beat will be next time, and a dot is how surprising it was last time. Above the dashed line, the clam snaps. As the legend says, green is calm, yellow is a flinch and red is a snap.
@@ -104,6 +105,7 @@ The checks also assume that all of the clam is in the var `player.session`, and 
 - **Going back, on the page.** Page tests read back known figures as they go back over snaps, across laps and to the start. They cover the button and its key, the pause, a preview, the pick, the mark, the splash, Old trick and Hat trick, and the score's scrolling on a phone.
 - **Undo.** Page tests bring back a replaced loop after 1,000 edits, and go back and forth through every version of a long random sitting. A `tested claim` says that the history has room for as many steps as a list can hold.
 - **The mouse on a sliding score.** test/sliding.py clicks, draws and marks in Chromium, in real time, at various widths and moments of a slide. Page tests see that the water stays put under a held mouse, and when the score follows again.
+- **The keys in a field.** Page tests see that each shortcut but Space does the same in each dropdown and slider as on a button.
 - **The picture.** The gap between the shell's lips is measured in Chromium, before and after a snap, and so is which fish swells as a note sounds. Other animations and colors aren't checked.
 - **The sound.** test/sound.py records the built page in Chromium, a beat at a time. It checks that sound reaches the output, the pitch of all 13 notes, the thump, the gulp and the hum, and that two loud loops don't clip. It can't judge whether that sounds good, or how steady the beat is on a real device.
 - **The figures that the rules start from:** each scale's notes, the 128 beats that a note lasts, and how fast the shell opens.

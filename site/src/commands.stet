@@ -18,9 +18,16 @@ pub const commands: List<Command<Shortcut>> = [
 
 var listener = shortcuts.Listener()
 
+// Inside `:is`, `:open` is no error in a browser that doesn't know it.
+const closed_select = "select:not(:is(:open))"
+
 pub fn press(event: KeyEvent) {
-  if event.key == " " and focus_needs_space() { return }
-  shortcut = @listener.press(event, commands) else return
+  // Space presses a button and opens a select. A panel or a slider has no use for it.
+  if event.key == " " and focus_matches("button, select") { return }
+
+  // A select counts as a text field, but gets to keep these letters only while its list is open.
+  in_text_field = event.in_text_field and not focus_matches(closed_select)
+  shortcut = @listener.press(KeyEvent { ..event, in_text_field }, commands) else return
   match shortcut {
     :play => if not event.repeat { player.toggle() }
     :step => player.step_once()
@@ -31,9 +38,8 @@ pub fn press(event: KeyEvent) {
   }
 }
 
-// Space presses a button and opens a select. A panel or a slider has no use for it.
-fn focus_needs_space() -> Bool {
-  document.active_element is some(focused) and focused.matches("button, select")
+fn focus_matches(selector: Str) -> Bool {
+  document.active_element is some(focused) and focused.matches(selector)
 }
 
 // In the water, Space would undo the click that put the focus there, so it plays and pauses

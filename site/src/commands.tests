@@ -153,13 +153,16 @@ fn screens_after_keys(control: Str) -> List<Text> {
   tab.type("Scale", "Lydian")
   tab.focus(control)
 
+  // The focus brings this up, whichever keys are pressed.
+  tooltip = "A fish that skips laps is forgotten, so it can work again."
+
   // On the way back through the list, there's nothing to redo and no beat to go back over.
   var screens = List<Text>()
   for command in commands + commands.reversed() {
     if command.id == :play { continue }
     tab.press(command.keys.replace("mod", "ctrl"))
     expect tab.is_focused(control)
-    screens.push(tab.screen())
+    screens.push(tab.screen().replace("\n{tooltip}", ""))
   }
 
   screens
