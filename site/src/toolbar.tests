@@ -1,6 +1,6 @@
 import test_tabs { BrowserTab, css, open_tab, role, wait }
 import ./helpers {
-  QuietSpeaker, caption, fish_count, has_fish, open_with, pick, play_beats, played, riff,
+  QuietSpeaker, caption, fish_count, has_fish, loop_code, open_with, pick, play_beats, played, riff,
 }
 import ./speaker { Speaker }
 
@@ -14,6 +14,17 @@ test "a bar's menu copies it, repeats it and clears it" {
   expect fish_count(tab) == 16
   pick(tab, "Bar 2", "Clear this bar")
   expect not has_fish(tab, "Bar 2, beat 1: C") and fish_count(tab) == 14
+}
+
+test "copying a bar to every bar keeps a fish that a lantern fish is hiding in it" {
+  tab = open_tab("/")
+  tab.click("Laps ahead")
+  tab.click(css("#cell-32"))
+  tab.click(css(".lanterns .note:first-child"))
+  pick(tab, "Bar 1", "Copy to every bar")
+  expect loop_code(tab) == "major-200-16-13560356035603560356035603560356-0_0_4_1"
+  tab.click("Remove lantern fish")
+  expect has_fish(tab, "Bar 1, beat 1: C")
 }
 
 test "opening a loop brings a new clam, and Undo brings back the old loop with its settings" {
