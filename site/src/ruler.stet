@@ -19,15 +19,11 @@ view BarMenu(bar: Bar) {
     <menus.MenuItem on.click={editor.change(it => it.copy_bar(bar, @following))}>
       "Copy to bar {@following + 1}"
     </menus.MenuItem>
-    <menus.MenuItem on.click={fill_with(bar)}>"Copy to every bar"</menus.MenuItem>
+    <menus.MenuItem on.click={editor.change(it => it.copy_to_every_bar(bar))}>
+      "Copy to every bar"
+    </menus.MenuItem>
     <menus.MenuItem on.click={editor.change(it => it.clear_bar(bar))}>
       "Clear this bar"
     </menus.MenuItem>
   </menus.Menu>
-}
-
-fn fill_with(bar: Bar) {
-  editor.change(it => {
-    for other in 0..bar_count { it.copy_bar(bar, other) }
-  })
 }

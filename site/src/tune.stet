@@ -154,9 +154,36 @@ pub fn Tune.planted(self, time: Time, degree: Degree, period: Period?) -> Tune {
 
 // Visitors stay where they are, since a trick that's in every bar is no trick.
 pub fn Tune.copy_bar(edit self, from: Bar, to: Bar) {
+  // Copying a bar never changes that bar.
+  claim every step: Step {
+    if step / 4 == from { @beats[step] == old @beats[step] }
+  }
+
+  claim @scale == old @scale
+  claim every step: Step {
+    @beats[step]
+      == if step / 4 == to and to != from { copied(old self, from, step) } else { old @beats[step] }
+  }
+
   for beat in 0..beats_per_bar {
     @beats[to * beats_per_bar + beat].fish = @beats[from * beats_per_bar + beat].visible_fish()
   }
+}
+
+pub fn Tune.copy_to_every_bar(edit self, from: Bar) {
+  claim @scale == old @scale
+  claim every step: Step {
+    @beats[step] == if step / 4 == from { old @beats[step] } else { copied(old self, from, step) }
+  }
+
+  for to in 0..bar_count { @copy_bar(from, to) }
+}
+
+// A beat that's copied over keeps its own visitor, and gets a rest in place of a hidden fish.
+spec fn copied(tune: Tune, from: Bar, step: Step) -> Beat {
+  source = tune.beats[from * 4 + step % 4]
+  is_hidden = source.visitor is some(rare) and source.fish == rare.degree
+  Beat { fish: if is_hidden { none } else { source.fish }, visitor: tune.beats[step].visitor }
 }
 
 pub fn Tune.clear_bar(edit self, bar: Bar) {
