@@ -11,7 +11,8 @@ It's written in Stet, whose web pages are experimental. It has been tried only i
 
 ## How to play
 
-- **Press Play,** or Space. Click in the water to add, move or remove a fish, or drag the mouse to draw several. Each bar's menu copies or clears it.
+- **Press Play,** or Space. Click in the water to add, move or remove a fish, or drag the mouse to draw several.
+- **Each bar's menu copies or clears it.** Copying leaves that bar exactly as it was. The bars that are copied over get its regular fish, with a rest for one that a lantern fish is hiding, and keep their own lantern fish.
 - **M mutes, N plays one beat and B goes back a bar.** They and the keys for Undo and Redo do just that in a dropdown whose list is closed, and it keeps the focus. Space and the arrow keys work the dropdown, and an open list takes every key. Space on a button outside the water, the strip and the chart presses that button.
 - **Draw as fast as you like.** Each beat that a stroke jumps over gets a regular fish, on the row nearest the straight line, or the higher row at a tie. Those fish don't sound as they're drawn. A stroke replaces regular fish, leaves lantern fish alone, and is one step for Undo. Nothing is filled in across a trip outside the water, and the note names beside it count as outside.
 - **In a narrow window, the score slides along to follow the playhead.** Pressing on it stops a slide where it is, so a click changes just the spot that was under the mouse as its button went down. While you hold the mouse down in the water, for however long, the score doesn't move by itself, so a click or a stroke changes the same fish whether the loop is playing or paused. Eight seconds after you let go, a playing loop's score catches up. After the wheel, a finger, a key or any other press in the score, it waits eight seconds, and then for the next bar.
@@ -77,6 +78,7 @@ These rules hold for every input, unless a call panics, as one would after 2‚Å∂¬
 - **A lantern fish comes on the lap that it was added for, and once in every 2, 3 or 4 laps,** as chosen. Its note is never heard there on the other laps. They have the beat's regular fish, or a rest if there's none or it's the same note.
 - **A preview is the four beats before the suggestion, and then the suggested note,** with a thump exactly if it would snap. Near the start of lap 1, there are fewer beats before it. Each has the note that the tune has on that beat's own lap. The Preview button can ask for no other preview than the one for its panel's beat.
 - **A stroke's move from one spot to another skips no beat.** It puts a regular fish where it lands, and on each beat in between, on the row nearest the line, or the higher at a tie. It changes no other beat, and no lantern fish. A fish that lands on a lantern fish's own spot is silent, by the rule above. Following the pointer, the stroke's first fish, trips outside the water and Undo are only tested.
+- **Copying a bar never changes that bar,** whether it's copied to one bar or to all. Each bar that's copied over gets its regular fish, with a rest for a hidden one, and keeps its own lantern fish. Nothing else in the tune changes.
 - **Opening a loop doesn't replace your own unless you agree.** Telling your own loop from a ready-made one is only tested, and so is that the menu and links both go through this check. That Undo then brings yours back is only tested too.
 
 ### Checked by the compiler

@@ -165,6 +165,7 @@ pub fn Tune.copy_bar(edit self, from: Bar, to: Bar) {
       == if step / 4 == to and to != from { copied(old self, from, step) } else { old @beats[step] }
   }
 
+  if to == from { return }
   for beat in 0..beats_per_bar {
     @beats[to * beats_per_bar + beat].fish = @beats[from * beats_per_bar + beat].visible_fish()
   }
