@@ -30,6 +30,15 @@ The Old trick pearl is for repeating a snap, with the same note on the same beat
 
 Links have a limit. One that's cut off just before a lantern fish's part still opens, with no warning, and lacks that fish and any later lantern fish.
 
+These are also as the owner wants them:
+
+- Moves of one slider with no other edit between them are one step for Undo.
+- A key that's pressed in the score holds it still, so B can leave the playhead off the screen.
+- Lullaby takes a note, so a clam that silence has put to sleep doesn't earn it.
+- Share's link is for the loop as it was when the dialog opened.
+- Notes that a suspended device held up all sound when it comes back.
+- With forced colors, the strip and the chart are blank.
+
 ### Going back a bar
 
 - **"Back one bar", or B, moves the loop back four beats,** or to the start if fewer have been played. It crosses into the lap before, and goes all the way to the first beat of lap 1. There the button is disabled, and the key does nothing at all.
@@ -62,7 +71,7 @@ So a surprise of 20 means one chance in 20. It snaps past its threshold, which s
 
 ### Proved
 
-These rules hold for every input, unless a call panics, as one would after 2⁶³ beats. The proofs cover the rules themselves. That the page hands them the right piece, beat and settings, and then shows and plays their answers, is only tested. REVIEWS.md lists the known bugs.
+These rules hold for every input, unless a call panics, as one would after 2⁶³ beats. The proofs cover the rules themselves. That the page hands them the right piece, beat and settings, and then shows and plays their answers, is only tested.
 
 - **Predictions use only notes already heard.** A new clam remembers nothing, and each prediction is made from what it remembered before that beat. A beat fades its memory by one step, and adds the note that sounded and nothing else. Two tunes that are the same up to a beat get the same prediction for it, whatever comes next.
 - **The counts are true.** Each says how many times the clam remembers that note after those notes, and what those times have faded to. Points and surprise follow by the formulas above. The table has those same counts and points, with one row for each note that's in the scale, remembered or played.
@@ -118,6 +127,8 @@ The checks also assume that all of the clam is in the var `player.session`, and 
 At the top tempo, with the chart open, a mark and a pick, each beat was scheduled within 11 ms of its place, as it is with the chart hidden. That held with Chromium slowed to a quarter of its speed. But at that speed, dragging the threshold without a pause made some beats up to 150 ms late. No test in the gate times the beat.
 
 To go back, the page keeps every beat that this clam has heard, and the clam as each lap began. With Lagoon, an hour's beats at the top tempo added about 3 MB. Playing a beat or going back a bar then took about 25 ms with the drawing, much as on lap 10.
+
+Ten thousand steps for Undo added about 3 MB, and an edit was then no slower than at the start.
 
 ## The code
 

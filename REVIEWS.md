@@ -1,5 +1,7 @@
 # Reviews
 
+All five bugs below have been fixed. The owner has decided that what each of the questions asks about stays as it's built.
+
 ## 2027-01-09, at 66213a7
 
 I found three bugs, all in editing. I found none in the predictions, snaps, suggestions, previews, the chart or going back.
