@@ -48,6 +48,7 @@ claim never uses editor.replace_piece except [player.open, editor.change, editor
 
 // Undo's steps are thrown away only when the saved loop is changed from outside.
 claim never uses undo.History.clear except [editor.saved]
+claim never uses undo.History.new except [editor.history]
 
 view Page() {
   <main
