@@ -152,9 +152,10 @@ class Sliding(unittest.TestCase):
         tab = self.tab
         width = dice.randrange(360, 1000)
         tab.visit(width)
-        for _ in range(dice.choice([4, 32])):
+        beats = dice.choice([4, 32])
+        for _ in range(beats):
             tab.press('[aria-label="Play one beat"]')
-        time.sleep(0.6)
+        tab.wait_until(f"score.scrollLeft + 1 >= Math.min({32 * (beats - 4)}, score.scrollWidth - score.clientWidth)")
 
         x, y = dice.randrange(150, width - 120), tab.middle(row)[1]
         tab.mouse("Moved", x, y, False)

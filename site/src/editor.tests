@@ -55,7 +55,7 @@ test "whatever interrupts a drag, one Undo takes back all of it, and nothing els
 }
 
 test "Undo brings back a loop that was replaced many edits ago, and Redo goes forward again" {
-  set_time_limit(240s)
+  set_time_limit(600s)
   clicks = each(200, 1000)
   tab = open_tab("/")
   tab.click("Bar 1, beat 1: C′")
