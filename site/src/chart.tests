@@ -1,15 +1,9 @@
+import ./performance { played_until }
 import ./songs { Song }
-
-pub fn after_beats(beats: Int, tune: Tune) -> Performance {
-  var performance = Performance {}
-  for _ in 0..beats { performance = performance.next(tune, 16).1 }
-
-  performance
-}
 
 fn chart_of(song: Song, beats: Int) -> Chart {
   tune = song.piece().tune
-  Chart(after_beats(beats, tune), tune, 16)
+  Chart(played_until(beats, tune), tune, 16)
 }
 
 fn all_totals(chart: Chart) -> List<Totals> {

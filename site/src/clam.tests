@@ -5,7 +5,7 @@ fn after_hearing(sounds: [Note?]) -> Clam {
   clam
 }
 
-const riff: List<Note?> = [Note.c, Note.e, Note.g, Note.e]
+const riff_notes: List<Note?> = [Note.c, Note.e, Note.g, Note.e]
 
 test "a surprise that only reaches the threshold doesn't make it snap" {
   // A new clam gives every note exactly one chance in 13.
@@ -19,7 +19,7 @@ test "the stronger the surprise, the stronger the reaction" {
 }
 
 test "a riff makes it comfortable, then bored, and then puts it to sleep" {
-  moods = [0, 3, 6, 10, 14].map(times => after_hearing(riff.repeat(times)).mood())
+  moods = [0, 3, 6, 10, 14].map(times => after_hearing(riff_notes.repeat(times)).mood())
   expect moods == [:wary, :curious, :comfortable, :bored, :asleep]
 }
 
@@ -33,10 +33,10 @@ test "silence never startles it" (sounds: List<Note?>, threshold: Threshold) {
 }
 
 test "a trick wears off when it's repeated, and works again once it has faded" {
-  lulled = after_hearing(riff.repeat(8))
+  lulled = after_hearing(riff_notes.repeat(8))
   expect lulled.hear(Note.b, 16).0.reaction == :snap
 
-  tricked: List<Note?> = riff.repeat(8) + [some(Note.b)]
-  expect after_hearing(tricked + riff.repeat(4)).hear(Note.b, 16).0.reaction != :snap
-  expect after_hearing(tricked + riff.repeat(28)).hear(Note.b, 16).0.reaction == :snap
+  tricked: List<Note?> = riff_notes.repeat(8) + [some(Note.b)]
+  expect after_hearing(tricked + riff_notes.repeat(4)).hear(Note.b, 16).0.reaction != :snap
+  expect after_hearing(tricked + riff_notes.repeat(28)).hear(Note.b, 16).0.reaction == :snap
 }

@@ -1,5 +1,7 @@
 import test_tabs { BrowserTab, css, open_tab, role }
-import ./helpers { QuietSpeaker, caption, fish_count, open_with, riff, silence }
+import ./helpers {
+  QuietSpeaker, caption, fish_count, open_with, riff, silence, step_beats, suggestion,
+}
 import ./speaker { Speaker }
 
 with test_tabs, Speaker = QuietSpeaker {}
@@ -103,18 +105,12 @@ test "a key that plays, steps or mutes doesn't change what a held click does" {
   }
 }
 
-// Lagoon, with this many beats played.
-fn open_lagoon(beats: Int) -> BrowserTab {
-  tab = open_tab("/")
-  for _ in 0..beats { tab.press("n") }
-  tab
-}
-
 fn playhead(tab: BrowserTab) -> Text { tab.name_of(css(".moment.lit")).replace("Mark ", "") }
 
 test "after a scale is chosen, M mutes, and B, N and Undo's keys work" {
   set_time_limit(120s)
-  tab = open_lagoon(10)
+  tab = open_tab("/")
+  step_beats(tab, 10)
   tab.type("Scale", "Lydian")
   tab.press("m")
   expect tab.is_visible("Unmute") and tab.value("Scale") == "lydian"
@@ -128,14 +124,13 @@ test "after a scale is chosen, M mutes, and B, N and Undo's keys work" {
 
 test "after choosing how often a fish swims, B, N and M work" {
   set_time_limit(120s)
-  tab = open_lagoon(92)
+  tab = open_tab("/")
+  step_beats(tab, 92)
   tab.click("Mark bar 7, beat 1")
-  expect tab.texts(css(".offer p > *"))
-    == ["It least expects B.", "Surprise 410.8, so it would snap."]
+  expect suggestion(tab) == ["It least expects B.", "Surprise 410.8, so it would snap."]
   tab.type("How often it swims", "1 lap in 4")
   tab.press("b")
-  expect tab.texts(css(".offer p > *"))
-    == ["It least expects B.", "Surprise 345.8, so it would snap."]
+  expect suggestion(tab) == ["It least expects B.", "Surprise 345.8, so it would snap."]
   tab.press("n")
   expect playhead(tab) == "bar 7, beat 1"
   tab.press("m")

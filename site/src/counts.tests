@@ -1,5 +1,5 @@
 import test_tabs { css, open_tab, role }
-import ./helpers { QuietSpeaker, count_rows, open_with, play_beats, subject }
+import ./helpers { QuietSpeaker, count_rows, open_with, play_beats, step_beats, subject }
 import ./speaker { Speaker }
 
 with test_tabs, Speaker = QuietSpeaker {}
@@ -48,7 +48,7 @@ test "a heading that lacks its notes says how many it's about" {
   (beats, two, one) =
     each((0, "After two", "After one"), (1, "After two", "After C"), (2, "After C E", "After E"))
   tab = open_tab("/")
-  for _ in 0..beats { tab.click("Play one beat") }
+  step_beats(tab, beats)
   tab.click(role(:tab, "Up next"))
   expect tab.texts(css(".counts th"))[1..3] == [two, one]
 }

@@ -2,7 +2,7 @@ import json
 import random
 import test_tabs { BrowserTab, css, open_tab }
 import ./helpers {
-  QuietSpeaker, fish_count, lagoon_code, loop_code, open_with, pick, riff, saved_piece,
+  QuietSpeaker, choose_from_menu, fish_count, lagoon_code, loop_code, open_with, riff, saved_piece,
 }
 import ./speaker { Speaker }
 
@@ -59,7 +59,7 @@ test "Undo brings back a loop that was replaced many edits ago, and Redo goes fo
   clicks = each(200, 1000)
   tab = open_tab("/")
   tab.click("Bar 1, beat 1: C′")
-  pick(tab, "Loops", "Open water")
+  choose_from_menu(tab, "Loops", "Open water")
   tab.click("Open it")
   for _ in 0..clicks { tab.click(css("#spot-5-3")) }
 
@@ -77,10 +77,10 @@ test "Undo brings back a loop that was replaced many edits ago, and Redo goes fo
 fn edit_at_random(tab: BrowserTab, edit dice: random.Rng) {
   match dice.below(12) {
     0 => {
-      pick(tab, "Loops", Song.all[dice.below(Song.all.size)].title)
+      choose_from_menu(tab, "Loops", Song.all[dice.below(Song.all.size)].title)
       if tab.is_visible("Open it") { tab.click("Open it") }
     }
-    1 => pick(
+    1 => choose_from_menu(
       tab,
       "Bar {dice.below(8) + 1}",
       ["Copy to every bar", "Clear this bar"][dice.below(2)],

@@ -1,7 +1,8 @@
 import test_tabs { BrowserTab, css, open_tab, role, wait }
 import ./helpers {
-  QuietSpeaker, caption, lap_figures, open_chart, open_tune, open_with, play_beats, played,
-  saved_piece, silence, subject,
+  QuietSpeaker, caption, earned_pearls, lantern_fish_offers, lap_figures, open_chart, open_song,
+  open_with, picked_cell, play_beats, played, prospects, saved_piece, silence, step_beats, subject,
+  suggestion,
 }
 import ./songs { Song }
 import ./speaker { Speaker }
@@ -10,22 +11,12 @@ with test_tabs, Speaker = QuietSpeaker {}
 
 const back = "Back one bar"
 
-fn after_beats(song: Song, beats: Int) -> BrowserTab {
-  tab = open_tune(song.piece().tune)
-  play_beats(tab, beats)
-  tab
-}
-
 fn go_back(tab: BrowserTab, times: Int) {
   for _ in 0..times { tab.click(back) }
 }
 
-fn offer(tab: BrowserTab) -> List<Text> { tab.texts(css(".offer p > *")) }
-
-fn pearls(tab: BrowserTab) -> List<Text> { tab.texts(css(".earned b")) }
-
 test "with less than a bar played, it goes back to a clam that has heard nothing" {
-  tab = open_tune(Song.lagoon.piece().tune)
+  tab = open_song(:lagoon)
   new_page = tab.screen()
   tab.press("b")
   expect tab.is_disabled(back) and tab.screen() == new_page
@@ -41,7 +32,8 @@ test "with less than a bar played, it goes back to a clam that has heard nothing
 
 test "going back over a snap is silent, and it then comes again with the same thump" {
   set_time_limit(120s)
-  tab = after_beats(:ambush, 83)
+  tab = open_song(:ambush)
+  play_beats(tab, 83)
   before = played().size
   play_beats(tab, 4)
   sounds = played()
@@ -74,7 +66,8 @@ test "B crosses into the lap before, and the counts for last time are that lap's
 
 test "it goes back through notes that the clam has forgotten, all the way to the start" {
   set_time_limit(120s)
-  tab = after_beats(:ambush, 215)
+  tab = open_song(:ambush)
+  play_beats(tab, 215)
   expect caption(tab)[1] == "Snapped at B: surprise 507.8"
   go_back(tab, 32)
   expect caption(tab)[1] == "Snapped at B: surprise 456.4" and tab.texts(css(".lap")) == ["Lap 3"]
@@ -93,11 +86,12 @@ fn chart(tab: BrowserTab) -> List<Text> {
 
 test "the mark stays, its suggestion is for the beat that's to come again, and Undo stays put" {
   set_time_limit(120s)
-  tab = after_beats(:lagoon, 92)
+  tab = open_song(:lagoon)
+  play_beats(tab, 92)
   tab.click("Mark bar 7, beat 1")
-  expect offer(tab) == ["It least expects B.", "Surprise 410.8, so it would snap."]
+  expect suggestion(tab) == ["It least expects B.", "Surprise 410.8, so it would snap."]
   tab.click(back)
-  expect offer(tab) == ["It least expects B.", "Surprise 345.8, so it would snap."]
+  expect suggestion(tab) == ["It least expects B.", "Surprise 345.8, so it would snap."]
   expect tab.is_disabled("Undo")
 
   tab.type("How often it swims", "1 lap in 4")
@@ -115,23 +109,23 @@ test "it pauses the loop and drops the pick, and a pearl that it went back over 
   tab.click(css("#cell-256"))
   tab.click("Play")
   wait(250ms * 84 - 125ms)
-  expect caption(tab)[0] == "Asleep" and pearls(tab) == ["Lullaby"]
+  expect caption(tab)[0] == "Asleep" and earned_pearls(tab) == ["Lullaby"]
   expect subject(tab).starts_with("Lap 9, bar 1, beat 1")
 
   tab.click(back)
   wait(2s)
   expect tab.is_visible(role(:button, "Play")) and caption(tab) == ["Bored", "A rest."]
-  expect tab.count(css(`.cell[aria-pressed="true"]`)) == 0 and pearls(tab) == ["Lullaby"]
+  expect tab.count(picked_cell) == 0 and earned_pearls(tab) == ["Lullaby"]
 }
 
 test "after going back, the visits and the offers go by the piece's own threshold" {
   set_time_limit(120s)
   tab = open_tab("/?loop=major-200-12-13565030135686501356503235321050")
-  for _ in 0..68 { tab.click("Play one beat") }
+  step_beats(tab, 68)
   tab.click(back)
   tab.click("Mark bar 7, beat 1")
-  expect offer(tab) == ["It least expects B.", "Surprise 345.8, so it would snap."]
-  expect tab.texts(css(".prospects li")) == [
+  expect suggestion(tab) == ["It least expects B.", "Surprise 345.8, so it would snap."]
+  expect prospects(tab) == [
     "Every lap: snaps on 1 of 12 visits",
     "1 lap in 2: snaps on 1 of 6 visits",
     "1 lap in 3: snaps on 4 of 4 visits",
@@ -142,20 +136,21 @@ test "after going back, the visits and the offers go by the piece's own threshol
   tab.click(css("#cell-184"))
   tab.click("1 lap in 3")
   expect subject(tab).starts_with("Lap 6, bar 7, beat 1")
-  expect tab.texts(css(".lanterns .note"))[1..4] == ["D 12.4 snap", "E 10.0 flinch", "F 14.1 snap"]
+  expect lantern_fish_offers(tab)[1..4] == ["D 12.4 snap", "E 10.0 flinch", "F 14.1 snap"]
 }
 
 test "a snap that was gone back over makes an old trick only if it happens again" {
   set_time_limit(120s)
   (happens_again, surprise) = each((false, "511.8"), (true, "507.8"))
-  tab = after_beats(:ambush, 87)
+  tab = open_song(:ambush)
+  play_beats(tab, 87)
   tab.click(back)
   if not happens_again { tab.click("Bar 6, beat 3: B, one lap in 4") }
   play_beats(tab, 4)
   if not happens_again { tab.click("Undo") }
   play_beats(tab, 128)
   expect caption(tab)[1] == "Snapped at B: surprise {surprise}"
-  expect pearls(tab).has("Old trick") == happens_again
+  expect earned_pearls(tab).has("Old trick") == happens_again
 }
 
 test "a pick that lapsed as its beat was played doesn't come back with the beat" {
@@ -163,11 +158,12 @@ test "a pick that lapsed as its beat was played doesn't come back with the beat"
   tab.click(css("#cell-5"))
   play_beats(tab, 7)
   tab.click(back)
-  expect tab.is_enabled(css("#cell-5")) and tab.count(css(`.cell[aria-pressed="true"]`)) == 0
+  expect tab.is_enabled(css("#cell-5")) and tab.count(picked_cell) == 0
 }
 
 test "it cuts a preview short" {
-  tab = after_beats(:lagoon, 6)
+  tab = open_song(:lagoon)
+  play_beats(tab, 6)
   tab.click("Mark bar 7, beat 1")
   tab.click("Preview")
   wait(300ms)
@@ -196,7 +192,8 @@ test "there's a splash only on landing just after a snap, and when a snap comes 
   set_time_limit(120s)
 
   // The B on the 87th beat is the first snap since lap 1.
-  tab = after_beats(:ambush, 95)
+  tab = open_song(:ambush)
+  play_beats(tab, 95)
   var splashes = List<Int>()
   for _ in 0..3 {
     tab.click(back)
@@ -245,14 +242,15 @@ test "snaps that were gone back over make no hat trick" {
   // These are the third and fourth beats of the lap to snap, but only two snaps stand.
   for spot in ["Bar 1, beat 1: E", "Bar 1, beat 2: F"] { tab.click(spot) }
   play_beats(tab, 2)
-  expect caption(tab)[0] == "Shut tight" and pearls(tab).is_empty()
+  expect caption(tab)[0] == "Shut tight" and earned_pearls(tab).is_empty()
   play_beats(tab, 1)
-  expect pearls(tab) == ["Hat trick"]
+  expect earned_pearls(tab) == ["Hat trick"]
 }
 
 test "the keys still work once the button has disabled itself" {
   set_time_limit(120s)
-  tab = after_beats(:lagoon, 2)
+  tab = open_song(:lagoon)
+  play_beats(tab, 2)
 
   // This is for Chromium, since browsers have their own ways with a button that's disabled.
   expect not tab.overflows_horizontally(css("html"))

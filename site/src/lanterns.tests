@@ -1,13 +1,12 @@
 import test_tabs { BrowserTab, css, open_blank_tab, open_tab }
 import ./helpers {
-  QuietSpeaker, caption, lap_figures, open_chart, play_beats, saved_piece, snaps_charted, subject,
+  QuietSpeaker, caption, lantern_fish_offers, lap_figures, loop_code, open_chart, play_beats,
+  saved_piece, snaps_charted, subject,
 }
 import ./songs { Song }
 import ./speaker { Speaker }
 
 with test_tabs, Speaker = QuietSpeaker {}
-
-fn offers(tab: BrowserTab) -> List<Text> { tab.texts(css(".lanterns .note")) }
 
 // A saved Lagoon would have the tests' tempo, and this one has its own.
 fn lagoon_with_a_pick() -> BrowserTab {
@@ -20,14 +19,14 @@ fn lagoon_with_a_pick() -> BrowserTab {
 test "each note shows the surprise that it would have, after its own earlier visits" {
   tab = lagoon_with_a_pick()
   expect tab.texts(css(".lanterns h2")) == ["A lantern fish for lap 4, bar 7, beat 1"]
-  expect offers(tab) == [
+  expect lantern_fish_offers(tab) == [
     "C 2.3 calm", "D 80.7 snap", "E 31.3 snap", "F 410.8 snap", "G 24.2 snap", "A 43.0 snap",
     "B 410.8 snap", "C′ 130.2 snap",
   ]
   tab.click("1 lap in 3")
-  expect offers(tab)[3] == "F 13.9 flinch"
+  expect lantern_fish_offers(tab)[3] == "F 13.9 flinch"
   tab.click("1 lap in 2")
-  expect offers(tab)[3] == "F 7.2 calm" and not tab.is_visible("Remove lantern fish")
+  expect lantern_fish_offers(tab)[3] == "F 7.2 calm" and not tab.is_visible("Remove lantern fish")
 }
 
 test "each new pick starts at 1 lap in 4, and the offers go with the pick" {
@@ -38,7 +37,7 @@ test "each new pick starts at 1 lap in 4, and the offers go with the pick" {
   tab.click(css("#cell-9"))
   expect tab.texts(css(`.lanterns [aria-pressed="true"]`)) == ["1 lap in 4"]
   tab.click(css("#cell-9"))
-  expect offers(tab).is_empty()
+  expect lantern_fish_offers(tab).is_empty()
 }
 
 test "a placed fish is charted, shared and saved, and snaps as promised" {
@@ -52,13 +51,11 @@ test "a placed fish is charted, shared and saved, and snaps as promised" {
     "Lap 8, bar 7, beat 1: F, surprise 412.0, a snap",
     "Lap 12, bar 7, beat 1: F, surprise 412.0, a snap",
   ]
-  tab.click("Share")
-  expect tab.value("Link").cut('=').1 == "major-200-16-13565030135686501356503235321050-24_3_4_3"
+  expect loop_code(tab) == "major-200-16-13565030135686501356503235321050-24_3_4_3"
 
   tab.reload()
   tab.click("Laps ahead")
-  expect snaps_charted(tab) == snaps and offers(tab).is_empty()
-  tab.type("Tempo", "240")
+  expect snaps_charted(tab) == snaps and lantern_fish_offers(tab).is_empty()
   play_beats(tab, 121)
   expect caption(tab)[1] == "Snapped at F: surprise 410.8"
 }

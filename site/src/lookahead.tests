@@ -1,7 +1,8 @@
 import random
 import test_tabs { BrowserTab, css, role, wait }
 import ./helpers {
-  QuietSpeaker, caption, count_rows, open_chart, play_beats, played, saved_piece, subject,
+  QuietSpeaker, caption, count_rows, open_chart, picked_cell, play_beats, played, saved_piece,
+  subject,
 }
 import ./notes { Note, Scale }
 import ./prediction { plain_points }
@@ -9,8 +10,6 @@ import ./songs { Song }
 import ./speaker { Speaker }
 
 with test_tabs, Speaker = QuietSpeaker {}
-
-const picked_cell = css(`.cell[aria-pressed="true"]`)
 
 test "a picked cell's counts are shown, with its lap" {
   tab = open_chart(:lagoon)

@@ -1,5 +1,5 @@
 import test_tabs { css }
-import ./helpers { QuietSpeaker, caption, open_with, play_beats, riff, silence }
+import ./helpers { QuietSpeaker, caption, earned_pearls, open_with, play_beats, riff, silence }
 import ./speaker { Speaker }
 
 with test_tabs, Speaker = QuietSpeaker {}
@@ -7,14 +7,14 @@ with test_tabs, Speaker = QuietSpeaker {}
 test "pearls are earned once each, shown in the clam, and kept" {
   tab = open_with(riff)
   play_beats(tab, 64)
-  expect tab.texts(css(".earned b")) == ["Lullaby"] and tab.count(css(".toast")) == 1
+  expect earned_pearls(tab) == ["Lullaby"] and tab.count(css(".toast")) == 1
 
   tab.click("Mark bar 1, beat 2")
   tab.click("Add C′")
   play_beats(tab, 2)
   expect tab.is_visible("You earned a pearl: Rude awakening")
   tab.reload()
-  expect tab.texts(css(".earned b")) == ["Lullaby", "On the mark", "Rude awakening"]
+  expect earned_pearls(tab) == ["Lullaby", "On the mark", "Rude awakening"]
   expect tab.is_visible("3 of 5") and tab.count(css(".clam .pearls circle")) == 3
 }
 

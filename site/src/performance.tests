@@ -9,7 +9,7 @@ fn tune_of(phrase: [Degree?], scale: Scale) -> Tune {
   }
 }
 
-fn played_until(time: Time, tune: Tune, start: Performance = Performance {}) -> Performance {
+pub fn played_until(time: Time, tune: Tune, start: Performance = Performance {}) -> Performance {
   var performance = copy start
   while performance.now < time { performance = performance.next(tune, 16).1 }
 

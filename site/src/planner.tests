@@ -1,7 +1,7 @@
 import test_tabs { BrowserTab, css, role, wait }
 import ./helpers {
-  QuietSpeaker, caption, fish_count, has_fish, open_chart, open_tune, open_with, play_beats,
-  plucked, riff, snaps_charted,
+  QuietSpeaker, caption, fish_count, has_fish, open_chart, open_song, open_tune, open_with,
+  play_beats, plucked, prospects, riff, snaps_charted, suggestion,
 }
 import ./notes { Note }
 import ./songs { Song }
@@ -10,28 +10,26 @@ import ./tune { Tune }
 
 with test_tabs, Speaker = QuietSpeaker {}
 
-fn offer(tab: BrowserTab) -> List<Text> { tab.texts(css(".offer p > *, .outlook")) }
+// What the marked beat will bring if the suggestion isn't added.
+fn outlook(tab: BrowserTab) -> List<Text> { tab.texts(css(".outlook")) }
 
 // These figures are worked out in prediction.tests, for a clam that has heard C E G C E.
 test "a marked beat gets the least expected note, which snaps the clam as promised" {
   tab = open_with("1351 35.. .... .... .... .... .... ....")
   tab.click("Mark bar 2, beat 2")
-  expect offer(tab) == [
-    "It least expects C′.",
-    "Surprise 126.3, so it would snap.",
-    "Next time, as it stands: G, surprise 1.2.",
-  ]
+  expect suggestion(tab) == ["It least expects C′.", "Surprise 126.3, so it would snap."]
+  expect outlook(tab) == ["Next time, as it stands: G, surprise 1.2."]
   expect tab.count(css("#spot-5-7 .ghost-fish")) == 1 and fish_count(tab) == 6
 
   tab.click("Add C′")
   expect tab.is_disabled("Added")
   expect has_fish(tab, "Bar 2, beat 2: C′") and fish_count(tab) == 6
-  expect offer(tab)[2] == "Next time, as it stands: C′, surprise 126.3, a snap."
+  expect outlook(tab) == ["Next time, as it stands: C′, surprise 126.3, a snap."]
   play_beats(tab, 6)
   expect caption(tab) == ["Shut tight", "Snapped at C′: surprise 126.3"]
 
   // C′ is no longer the strangest note there.
-  expect offer(tab)[0] == "It least expects B."
+  expect suggestion(tab)[0] == "It least expects B."
   tab.click("Undo")
   expect has_fish(tab, "Bar 2, beat 2: G") and tab.is_disabled("Undo")
 }
@@ -50,7 +48,7 @@ test "the suggestion is in the scale that's chosen, and is the note that's then 
   tab.type("Scale", scale)
 
   // The other seven have strengths from 122 to 128, so there are 13 + 875/128 points in all.
-  expect offer(tab)[..2] == ["It least expects {note.label}.", "Surprise 19.9, so it would snap."]
+  expect suggestion(tab) == ["It least expects {note.label}.", "Surprise 19.9, so it would snap."]
   expect tab.count(css("#spot-7-{degree} .ghost-fish")) == 1
   portrait = tab.attribute(css(".portrait path[fill]"), "fill")
   tab.click("Add {note.label}")
@@ -64,9 +62,9 @@ test "the page says so when no note would make the clam snap, and the threshold 
   tab = open_with(riff)
   tab.click("Mark bar 1, beat 1")
   tab.type("Threshold", "13")
-  expect offer(tab)[1] == "Surprise 13.0, too little for a snap."
+  expect suggestion(tab)[1] == "Surprise 13.0, too little for a snap."
   tab.type("Threshold", "12")
-  expect offer(tab)[1] == "Surprise 13.0, so it would snap."
+  expect suggestion(tab)[1] == "Surprise 13.0, so it would snap."
   expect tab.is_visible("It snaps above 12")
   tab.click("Play one beat")
   expect caption(tab) == ["Shut tight", "Snapped at C: surprise 13.0"]
@@ -118,11 +116,11 @@ test "a note that's added for every lap, and then as a lantern fish, skips laps"
 test "the panel says how often each choice would snap, with the chart hidden" {
   set_time_limit(120s)
   (beats, surprise, laps_left) = each((64, "345.8", 12), (90, "410.8", 11))
-  tab = open_tune(Song.lagoon.piece().tune)
+  tab = open_song(:lagoon)
   play_beats(tab, beats)
   tab.click("Mark bar 7, beat 1")
-  expect offer(tab)[..2] == ["It least expects B.", "Surprise {surprise}, so it would snap."]
-  expect tab.texts(css(".prospects li")) == [
+  expect suggestion(tab) == ["It least expects B.", "Surprise {surprise}, so it would snap."]
+  expect prospects(tab) == [
     "Every lap: snaps on 1 of {laps_left} visits",
     "1 lap in 2: snaps on 1 of 6 visits",
     "1 lap in 3: snaps on 1 of 4 visits",
@@ -173,10 +171,12 @@ test "the mark is moved by the arrow keys, and removed by a second click or its 
   tab.press("left")
   expect tab.is_visible("A snap at bar 8, beat 4")
   tab.click("Mark bar 8, beat 4")
-  expect offer(tab).is_empty()
+  expect suggestion(tab).is_empty() and outlook(tab).is_empty()
   tab.click("Mark bar 3, beat 1")
   tab.click("Remove the mark")
-  expect offer(tab).is_empty() and tab.count(css(".ghost-fish")) == 0
+  expect suggestion(tab).is_empty()
+    and outlook(tab).is_empty()
+    and tab.count(css(".ghost-fish")) == 0
 }
 
 test "an arrow key goes on from the beat whose mark has just been removed" {

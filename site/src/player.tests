@@ -1,7 +1,7 @@
 import random
 import test_tabs { BrowserTab, css, role, wait }
 import ./clam { Threshold }
-import ./helpers { QuietSpeaker, caption, open_with, played, plucked }
+import ./helpers { QuietSpeaker, caption, open_with, played, plucked, suggestion }
 import ./notes { Degree, Note, Scale }
 import ./prediction { plain_points }
 import ./speaker { Speaker }
@@ -28,7 +28,7 @@ fn plain_surprise(heard: [Note?], note: Note) -> Int {
 fn shown(tenths: Int) -> Text { "{tenths / 10}.{tenths % 10}" }
 
 fn check_offer(tab: BrowserTab, heard: [Note?], scale: Scale, threshold: Int) {
-  offer = tab.texts(css(".offer p > *"))
+  offer = suggestion(tab)
   note = scale.notes().first_where(note => offer[0] == "It least expects {note.label}.")
     else panic("the suggestion is out of the scale: {offer[0]}")
   expect scale.notes().all(other => plain_points(heard, note) <= plain_points(heard, other))

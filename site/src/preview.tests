@@ -1,5 +1,8 @@
 import test_tabs { BrowserTab, css, role, wait }
-import ./helpers { QuietSpeaker, caption, open_tune, open_with, play_beats, played, plucked, riff }
+import ./helpers {
+  QuietSpeaker, caption, open_song, open_tune, open_with, play_beats, played, plucked, riff,
+  suggestion,
+}
 import ./songs { Song }
 import ./speaker { Speaker }
 import ./sounds { Sound }
@@ -83,10 +86,9 @@ fn name_of(sound: Sound) -> Text {
 }
 
 test "a mark in the last bar is previewed there" {
-  tab = open_tune(Song.lagoon.piece().tune)
+  tab = open_song(:lagoon)
   tab.click("Mark bar 8, beat 1")
-  expect tab.texts(css(".offer p > *"))
-    == ["It least expects B.", "Surprise 142.0, so it would snap."]
+  expect suggestion(tab) == ["It least expects B.", "Surprise 142.0, so it would snap."]
   expect watch_preview(tab) == ["24: E", "25: G", "26: E", "27: D", "28: B thump"]
 }
 
@@ -105,7 +107,7 @@ test "at every beat, a preview leads up to the mark, and ends as the panel promi
       expected.push("{time % 32}:{heard}")
     }
 
-    offer = tab.texts(css(".offer p > *"))
+    offer = suggestion(tab)
     offered = offer[0].replace("It least expects ", "").replace(".", "")
     thump = if offer[1].ends_with("so it would snap.") { " thump" } else { "" }
     expected.push("{marked % 32}: {offered}{thump}")
@@ -149,7 +151,7 @@ test "a clam that has sat through previews ends up just like one that hasn't" {
 test "a clam that has heard a lap or more still remembers it after a preview" {
   set_time_limit(120s)
   (beats, verdict) = each((40, "Didn't mind C: surprise 4.1"), (160, "Expected C: surprise 1.9"))
-  tab = open_tune(Song.lagoon.piece().tune)
+  tab = open_song(:lagoon)
   play_beats(tab, beats)
   tab.click("Mark bar 7, beat 1")
   tab.click("Preview")
@@ -172,13 +174,13 @@ test "at any age, a clam is the same after a preview, however that ends" {
 
     tab.click("Preview")
     wait(2s)
-    expect tab.screen() == control.screen() and gape(tab) == gape(control)
+    expect tab.screen() == control.screen() and openness_label(tab) == openness_label(control)
 
     preview_for_a_moment(tab)
     for each_tab in [tab, control] { play_beats(each_tab, 1) }
     preview_for_a_moment(tab)
     for each_tab in [tab, control] { each_tab.click("Remove the mark") }
-    expect tab.screen() == control.screen() and gape(tab) == gape(control)
+    expect tab.screen() == control.screen() and openness_label(tab) == openness_label(control)
     heard = age + 1
   }
 }
@@ -188,7 +190,7 @@ fn preview_for_a_moment(tab: BrowserTab) {
   wait(100ms)
 }
 
-fn gape(tab: BrowserTab) -> Text? {
+fn openness_label(tab: BrowserTab) -> Text? {
   tab.attribute(css(`[aria-label^="The clam is"]`), "aria-label")
 }
 

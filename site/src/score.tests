@@ -1,7 +1,7 @@
 import test_tabs { BrowserTab, becomes_true, css, open_tab, wait }
 import ./helpers {
-  QuietSpeaker, fish_count, has_fish, lagoon_code, loop_code, open_with, play_beats, riff,
-  saved_piece,
+  QuietSpeaker, fish_count, has_fish, lagoon_code, loop_code, middle_of, open_with, play_beats,
+  riff, saved_piece,
 }
 import ./songs
 import ./speaker { Speaker }
@@ -51,11 +51,6 @@ test "on a phone the score follows the playhead back, from any beat of a bar" {
 fn point_to(tab: BrowserTab, x: F64, y: F64) {
   page = tab.bounding_box(css("main"))
   tab.point_at(css("main"), x - page.x, y - page.y)
-}
-
-fn middle_of(tab: BrowserTab, target: Str) -> (F64, F64) {
-  box = tab.bounding_box(target)
-  (box.x + box.width / 2.0, box.y + box.height / 2.0)
 }
 
 // How many pixels the score has been scrolled by.

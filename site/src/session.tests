@@ -1,13 +1,13 @@
 import ./songs { Song }
 
-type Move = play(song: Song, threshold: Threshold, beats: Step) | go_back(times: Step)
+type Stretch = play(song: Song, threshold: Threshold, beats: Step) | go_back(times: Step)
 
 // The plain way to go back is to keep the whole session as it was after every beat.
-test "going back brings the very session that there was a bar ago" (moves: List<Move>) {
+test "going back brings the very session that there was a bar ago" (stretches: List<Stretch>) {
   set_time_limit(120s)
   var session = Session(), kept: List<Session> = [Session()]
-  for move in moves[..min(moves.size, 12)] {
-    match move {
+  for stretch in stretches[..min(stretches.size, 12)] {
+    match stretch {
       :play(song, threshold, beats) => for _ in 0..beats {
         _ = session.play(song.piece().tune, threshold, none)
         kept.push(session)

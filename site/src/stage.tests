@@ -1,5 +1,7 @@
 import test_tabs { BrowserTab, css, role, wait }
-import ./helpers { QuietSpeaker, caption, open_tune, open_with, play_beats, plucked, riff }
+import ./helpers {
+  QuietSpeaker, caption, open_tune, open_with, play_beats, plucked, riff, step_beats,
+}
 import ./notes { Note, Scale }
 import ./songs
 import ./speaker { Speaker }
@@ -97,7 +99,7 @@ fn open_with_lantern() -> BrowserTab {
 test "the lantern fish swells when it's stepped to, and not the fish that it stands in for" {
   set_time_limit(120s)
   tab = open_with_lantern()
-  for _ in 0..2 { tab.click("Play one beat") }
+  step_beats(tab, 2)
   expect swollen(tab, 1) == [:b]
 }
 

@@ -1,6 +1,7 @@
 import test_tabs { BrowserTab, css, open_tab, role, wait }
 import ./helpers {
-  QuietSpeaker, caption, fish_count, has_fish, loop_code, open_with, pick, play_beats, played, riff,
+  QuietSpeaker, caption, choose_from_menu, fish_count, has_fish, loop_code, middle_of, open_with,
+  play_beats, played, riff,
 }
 import ./speaker { Speaker }
 
@@ -8,11 +9,11 @@ with test_tabs, Speaker = QuietSpeaker {}
 
 test "a bar's menu copies it, repeats it and clears it" {
   tab = open_with(".... .... .... .... .... .... .... 1.5.")
-  pick(tab, "Bar 8", "Copy to bar 1")
+  choose_from_menu(tab, "Bar 8", "Copy to bar 1")
   expect has_fish(tab, "Bar 1, beat 3: G") and fish_count(tab) == 4
-  pick(tab, "Bar 1", "Copy to every bar")
+  choose_from_menu(tab, "Bar 1", "Copy to every bar")
   expect fish_count(tab) == 16
-  pick(tab, "Bar 2", "Clear this bar")
+  choose_from_menu(tab, "Bar 2", "Clear this bar")
   expect not has_fish(tab, "Bar 2, beat 1: C") and fish_count(tab) == 14
 }
 
@@ -21,7 +22,7 @@ test "copying a bar to every bar keeps a fish that a lantern fish is hiding in i
   tab.click("Laps ahead")
   tab.click(css("#cell-32"))
   tab.click(css(".lanterns .note:first-child"))
-  pick(tab, "Bar 1", "Copy to every bar")
+  choose_from_menu(tab, "Bar 1", "Copy to every bar")
   expect loop_code(tab) == "major-200-16-13560356035603560356035603560356-0_0_4_1"
   tab.click("Remove lantern fish")
   expect has_fish(tab, "Bar 1, beat 1: C")
@@ -30,7 +31,7 @@ test "copying a bar to every bar keeps a fish that a lantern fish is hiding in i
 test "opening a loop brings a new clam, and Undo brings back the old loop with its settings" {
   tab = open_with(riff)
   play_beats(tab, 5)
-  pick(tab, "Loops", "Hiccup")
+  choose_from_menu(tab, "Loops", "Hiccup")
   tab.click("Open it")
   expect caption(tab)[1] == "It hasn't heard a thing yet."
   expect [tab.value("Scale"), tab.value("Tempo"), tab.value("Threshold")] == ["dorian", "260", "8"]
@@ -41,14 +42,14 @@ test "opening a loop brings a new clam, and Undo brings back the old loop with i
 
 test "the player's own loop is still saved after a ready-made one is picked, unless they agree" {
   tab = open_with(riff)
-  pick(tab, "Loops", each("Ambush", "Open water"))
+  choose_from_menu(tab, "Loops", each("Ambush", "Open water"))
   tab.reload()
   expect fish_count(tab) == 32
 }
 
 test "the menu asks once the player has changed anything, and not before" {
   tab = open_tab("/")
-  pick(tab, "Loops", "Open water")
+  choose_from_menu(tab, "Loops", "Open water")
   expect fish_count(tab) == 0 and not tab.is_visible("Keep mine")
 
   match each("fish", "scale", "tempo", "threshold") {
@@ -60,7 +61,7 @@ test "the menu asks once the player has changed anything, and not before" {
 
   play_beats(tab, 1)
   before = tab.screen()
-  pick(tab, "Loops", "Ambush")
+  choose_from_menu(tab, "Loops", "Ambush")
   expect tab.is_visible("Open “Ambush”?")
   tab.click("Keep mine")
   expect tab.screen() == before
@@ -92,10 +93,8 @@ test "a saved piece that's damaged gives way to the first song" {
   expect fish_count(tab) == 26
 }
 
-fn middle_of(tab: BrowserTab, label: Str) -> F64 {
-  box = tab.bounding_box(label)
-  (box.y + box.height / 2.0).round()
-}
+// How far down the window a control's middle is, which is the same all along a row.
+fn level_of(tab: BrowserTab, label: Str) -> F64 { middle_of(tab, label).1.round() }
 
 // A scroll bar can take 17 px of the window.
 test "the toolbar is one row at 1280 px, with or without a scroll bar" {
@@ -104,7 +103,7 @@ test "the toolbar is one row at 1280 px, with or without a scroll bar" {
   tab.resize(each(1280, 1263), 800)
   title = tab.bounding_box(css("h1"))
   for label in ["Back one bar", "Laps ahead", "Help"] {
-    expect title.y < middle_of(tab, label) < title.y + title.height
+    expect title.y < level_of(tab, label) < title.y + title.height
   }
 }
 
@@ -118,6 +117,6 @@ test "on a phone, each of the toolbar's buttons is on the screen and big enough 
     expect 0.0 <= box.x and box.x + box.width <= F64(width) and box.width >= 30.0
   }
 
-  expect middle_of(tab, "Back one bar") == middle_of(tab, "Play one beat")
-  expect width == 320 or middle_of(tab, "Back one bar") == middle_of(tab, "Help")
+  expect level_of(tab, "Back one bar") == level_of(tab, "Play one beat")
+  expect width == 320 or level_of(tab, "Back one bar") == level_of(tab, "Help")
 }

@@ -1,4 +1,4 @@
-import ./chart { after_beats }
+import ./performance { played_until }
 import ./songs { Song }
 import ./tune { Step, lap_at }
 
@@ -9,7 +9,7 @@ test "a suggestion's snaps and visits are what playing on gives, once it's added
   period: Period?,
 ) {
   var tune = song.piece().tune
-  var performance = after_beats(age, tune)
+  var performance = played_until(age, tune)
   offer = performance.forecast(tune, 16).suggest(mark)
   promised = prospect(performance, tune, 16, offer, period)
 
