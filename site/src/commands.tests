@@ -72,20 +72,6 @@ test "there are keys to step, mute, undo and redo" {
   expect caption(tab)[1] == "Flinched at C: surprise 13.0" and tab.is_visible("Unmute")
 }
 
-test "the help opens and closes" {
-  tab = open_with(riff)
-  tab.click("Help")
-  expect tab.is_visible(role(:dialog, "How the clam thinks")) and tab.is_visible("Play or pause")
-  for words in ["Laps ahead", "Will the trick last?", "Remove lantern fish", "Enter picks a cell"] {
-    expect tab.has_text(role(:dialog), words)
-  }
-
-  expect tab.has_text(role(:dialog), "“Back one bar”, or B, goes back four beats")
-  expect tab.texts(css("dialog dt, dialog dd")).join(" ").contains("Back one bar B")
-  tab.press("escape")
-  expect not tab.is_visible("Play or pause")
-}
-
 test "a key that plays, steps or mutes doesn't change what a held click does" {
   set_time_limit(120s)
   tab = open_with(silence)

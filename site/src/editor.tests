@@ -3,6 +3,7 @@ import random
 import test_tabs { BrowserTab, css, open_tab }
 import ./helpers {
   QuietSpeaker, choose_from_menu, fish_count, lagoon_code, loop_code, open_with, riff, saved_piece,
+  silence,
 }
 import ./speaker { Speaker }
 
@@ -119,4 +120,22 @@ test "Undo goes back through every version of a long sitting, and Redo forward t
   }
 
   expect tab.is_disabled("Redo")
+}
+
+test "the tune outlasts a reload, and Undo can't erase another tab's work" {
+  set_time_limit(120s)
+  tab = open_with(silence)
+  tab.click("Bar 1, beat 1: C")
+  other = open_tab("/")
+  other.click("Bar 1, beat 2: D")
+  expect fish_count(tab) == 2 and tab.is_disabled("Undo")
+  tab.reload()
+  expect fish_count(tab) == 2
+}
+
+test "a saved piece that's damaged gives way to the first song" {
+  tab = open_tab("/")
+  tab.store(:local, "clam.piece", each(`{"tune":{"beats":[]}}`, `{"tempo":0}`, "clam"))
+  tab.reload()
+  expect fish_count(tab) == 26
 }

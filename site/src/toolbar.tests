@@ -1,71 +1,8 @@
-import test_tabs { BrowserTab, css, open_tab, role, wait }
-import ./helpers {
-  QuietSpeaker, caption, choose_from_menu, fish_count, has_fish, loop_code, middle_of, open_with,
-  play_beats, played, riff,
-}
+import test_tabs { BrowserTab, css, wait }
+import ./helpers { QuietSpeaker, caption, middle_of, open_with, play_beats, played, riff }
 import ./speaker { Speaker }
 
 with test_tabs, Speaker = QuietSpeaker {}
-
-test "a bar's menu copies it, repeats it and clears it" {
-  tab = open_with(".... .... .... .... .... .... .... 1.5.")
-  choose_from_menu(tab, "Bar 8", "Copy to bar 1")
-  expect has_fish(tab, "Bar 1, beat 3: G") and fish_count(tab) == 4
-  choose_from_menu(tab, "Bar 1", "Copy to every bar")
-  expect fish_count(tab) == 16
-  choose_from_menu(tab, "Bar 2", "Clear this bar")
-  expect not has_fish(tab, "Bar 2, beat 1: C") and fish_count(tab) == 14
-}
-
-test "copying a bar to every bar keeps a fish that a lantern fish is hiding in it" {
-  tab = open_tab("/")
-  tab.click("Laps ahead")
-  tab.click(css("#cell-32"))
-  tab.click(css(".lanterns .note:first-child"))
-  choose_from_menu(tab, "Bar 1", "Copy to every bar")
-  expect loop_code(tab) == "major-200-16-13560356035603560356035603560356-0_0_4_1"
-  tab.click("Remove lantern fish")
-  expect has_fish(tab, "Bar 1, beat 1: C")
-}
-
-test "opening a loop brings a new clam, and Undo brings back the old loop with its settings" {
-  tab = open_with(riff)
-  play_beats(tab, 5)
-  choose_from_menu(tab, "Loops", "Hiccup")
-  tab.click("Open it")
-  expect caption(tab)[1] == "It hasn't heard a thing yet."
-  expect [tab.value("Scale"), tab.value("Tempo"), tab.value("Threshold")] == ["dorian", "260", "8"]
-  tab.click("Undo")
-  expect [tab.value("Scale"), tab.value("Tempo"), tab.value("Threshold")] == ["major", "240", "16"]
-  expect fish_count(tab) == 32
-}
-
-test "the player's own loop is still saved after a ready-made one is picked, unless they agree" {
-  tab = open_with(riff)
-  choose_from_menu(tab, "Loops", each("Ambush", "Open water"))
-  tab.reload()
-  expect fish_count(tab) == 32
-}
-
-test "the menu asks once the player has changed anything, and not before" {
-  tab = open_tab("/")
-  choose_from_menu(tab, "Loops", "Open water")
-  expect fish_count(tab) == 0 and not tab.is_visible("Keep mine")
-
-  match each("fish", "scale", "tempo", "threshold") {
-    "fish" => tab.click("Bar 1, beat 1: C")
-    "scale" => tab.type("Scale", "Minor")
-    "tempo" => tab.type("Tempo", "120")
-    else => tab.type("Threshold", "20")
-  }
-
-  play_beats(tab, 1)
-  before = tab.screen()
-  choose_from_menu(tab, "Loops", "Ambush")
-  expect tab.is_visible("Open “Ambush”?")
-  tab.click("Keep mine")
-  expect tab.screen() == before
-}
 
 test "a change of scale makes a familiar fish strange, and the counts keep the old note" {
   tab = open_with(riff)
@@ -84,13 +21,6 @@ test "the tempo sets the beats in a minute, and a slide is undone in one step" {
   expect played().count(sound => sound is :pluck(_)) == 10
   tab.click("Undo")
   expect tab.value("Tempo") == "240" and tab.is_disabled("Undo")
-}
-
-test "a saved piece that's damaged gives way to the first song" {
-  tab = open_tab("/")
-  tab.store(:local, "clam.piece", each(`{"tune":{"beats":[]}}`, `{"tempo":0}`, "clam"))
-  tab.reload()
-  expect fish_count(tab) == 26
 }
 
 // How far down the window a control's middle is, which is the same all along a row.

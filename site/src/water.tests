@@ -195,17 +195,6 @@ test "the arrow keys move about the water, and Enter adds a fish" {
   expect has_fish(tab, "Bar 8, beat 4: E")
 }
 
-test "the tune outlasts a reload, and Undo can't erase another tab's work" {
-  set_time_limit(120s)
-  tab = open_with(silence)
-  tab.click("Bar 1, beat 1: C")
-  other = open_tab("/")
-  other.click("Bar 1, beat 2: D")
-  expect fish_count(tab) == 2 and tab.is_disabled("Undo")
-  tab.reload()
-  expect fish_count(tab) == 2
-}
-
 test "starting the loop with Space during a stroke leaves the stroke's first fish" {
   set_time_limit(120s)
   tab = open_with(silence)
