@@ -1,4 +1,4 @@
-import test_tabs { css, open_tab, role }
+import test_tabs { BrowserTab, css, open_tab, role }
 import ./helpers { QuietSpeaker, count_rows, open_with, play_beats, step_beats, subject }
 import ./speaker { Speaker }
 
@@ -69,4 +69,44 @@ test "every figure and heading of the counts can be read on a phone" {
     (panel, table) = (tab.bounding_box(css(".counts")), tab.bounding_box(css(".counts table")))
     expect table.x + table.width <= panel.x + panel.width
   }
+}
+
+fn tabs_shown(tab: BrowserTab) -> List<Text> { tab.texts(css(`.counts [role="tab"]`)) }
+
+fn selected_tab(tab: BrowserTab) -> Text { tab.name_of(css(`.counts [aria-selected="true"]`)) }
+
+test "a pick comes before the mark and the mark before the playhead, and each keeps its own tab" {
+  set_time_limit(120s)
+  tab = open_tab("/")
+  play_beats(tab, 34)
+  expect tabs_shown(tab) == ["Just heard", "Up next"] and selected_tab(tab) == "Just heard"
+  tab.click(role(:tab, "Up next"))
+  tab.click("Mark bar 1, beat 1")
+  expect tabs_shown(tab) == ["Last time", "Next time"]
+  expect selected_tab(tab) == "Next time" and subject(tab) == "Bar 1, beat 1: C, surprise 2.3"
+  tab.click(role(:tab, "Last time"))
+  expect subject(tab) == "Bar 1, beat 1: C, surprise 7.3"
+
+  tab.click("Laps ahead")
+  tab.click(css("#cell-96"))
+  expect tabs_shown(tab) == ["Picked"] and subject(tab) == "Lap 4, bar 1, beat 1: C, surprise 2.0"
+
+  tab.click("Remove the mark")
+  expect selected_tab(tab) == "Up next" and subject(tab) == "Bar 1, beat 3: G, surprise 1.2"
+  tab.click("Mark bar 1, beat 1")
+  expect selected_tab(tab) == "Last time" and subject(tab) == "Bar 1, beat 1: C, surprise 7.3"
+}
+
+test "a tab for a beat that hasn't been played is disabled, and its choice waits for the beat" {
+  tab = open_tab("/")
+  expect tab.is_disabled(role(:tab, "Just heard")) and selected_tab(tab) == "Up next"
+  step_beats(tab, 1)
+  expect selected_tab(tab) == "Just heard"
+
+  tab.click("Mark bar 1, beat 1")
+  tab.click(role(:tab, "Last time"))
+  tab.click("Mark bar 1, beat 2")
+  expect tab.is_disabled(role(:tab, "Last time")) and selected_tab(tab) == "Next time"
+  step_beats(tab, 1)
+  expect selected_tab(tab) == "Last time"
 }

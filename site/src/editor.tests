@@ -1,9 +1,9 @@
 import json
 import random
-import test_tabs { BrowserTab, css, open_tab }
+import test_tabs { BrowserTab, css, open_blank_tab, open_tab }
 import ./helpers {
-  QuietSpeaker, choose_from_menu, fish_count, lagoon_code, loop_code, open_with, riff, saved_piece,
-  silence,
+  QuietSpeaker, choose_from_menu, earned_pearls, fish_count, lagoon_code, loop_code, open_with,
+  play_beats, riff, saved_piece, silence,
 }
 import ./speaker { Speaker }
 
@@ -138,4 +138,40 @@ test "a saved piece that's damaged gives way to the first song" {
   tab.store(:local, "clam.piece", each(`{"tune":{"beats":[]}}`, `{"tempo":0}`, "clam"))
   tab.reload()
   expect fish_count(tab) == 26
+}
+
+// This is written out, since `json.encode` would follow a field that was renamed by mistake.
+test "a loop and pearls that were saved on an earlier visit open as they were" {
+  lantern_fish = `{"fish":0,"visitor":{"degree":6,"period":3,"turn":1}}`
+  beats = [lantern_fish, `{"fish":4}`] + List.filled(30, `{}`)
+  tab = open_blank_tab()
+  tab.store(:local, "clam.pearls", `{"dares":["lullaby","old_trick"]}`)
+  tab.store(
+    :local,
+    "clam.piece",
+    `{"tune":{"scale":"dorian","beats":[` + beats.join(",") + `]},"tempo":120,"threshold":20}`,
+  )
+  tab.visit("/")
+  expect earned_pearls(tab) == ["Lullaby", "Old trick"]
+  expect loop_code(tab) == "dorian-120-20-15000000000000000000000000000000-0_6_3_1"
+
+  // It's saved again under the same names.
+  tab.type("Tempo", "121")
+  expect tab.stored(:local, "clam.piece") is some(saved) and saved.contains(lantern_fish)
+}
+
+test "moves of one slider are one step for Undo, until another edit comes between them" {
+  set_time_limit(120s)
+  tab = open_tab("/")
+  tab.type("Threshold", "34")
+  play_beats(tab, 40)
+  tab.type("Threshold", "45")
+  tab.type("Tempo", "120")
+  tab.type("Threshold", "50")
+  for settings in [("120", "45"), ("200", "45"), ("200", "16")] {
+    tab.click("Undo")
+    expect tab.value("Tempo") == settings.0 and tab.value("Threshold") == settings.1
+  }
+
+  expect tab.is_disabled("Undo")
 }

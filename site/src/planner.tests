@@ -1,7 +1,7 @@
-import test_tabs { BrowserTab, css }
+import test_tabs { BrowserTab, css, open_tab }
 import ./helpers {
-  QuietSpeaker, caption, fish_count, has_fish, open_chart, open_song, open_tune, open_with,
-  play_beats, plucked, prospects, riff, snaps_charted, suggestion,
+  QuietSpeaker, caption, fish_count, has_fish, lagoon_code, loop_code, open_chart, open_song,
+  open_tune, open_with, play_beats, plucked, prospects, riff, snaps_charted, step_beats, suggestion,
 }
 import ./notes { Note }
 import ./songs { Song }
@@ -163,4 +163,22 @@ test "the keys still work once Add has disabled itself" {
   expect tab.is_visible("Pause")
   tab.press("ctrl+z")
   expect has_fish(tab, "Bar 1, beat 1: C")
+}
+
+test "the first trick in README.md goes as it's told there, whether it's played or stepped" {
+  set_time_limit(120s)
+  is_stepped = each(false, true)
+  tab = open_tab("/")
+  tab.click("Mark bar 7, beat 1")
+  expect suggestion(tab) == ["It least expects B.", "Surprise 31.2, so it would snap."]
+  tab.type("How often it swims", "1 lap in 4")
+  expect tab.texts(css(".prospects .chosen")) == ["1 lap in 4: snaps on 3 of 3 visits"]
+  tab.click("Add B")
+  expect loop_code(tab) == "{lagoon_code}-24_6_4_0"
+
+  for (beats, lap, surprise) in [(25, 1, "31.2"), (128, 5, "412.0")] {
+    if is_stepped { step_beats(tab, beats) } else { play_beats(tab, beats) }
+    expect caption(tab) == ["Shut tight", "Snapped at B: surprise {surprise}"]
+    expect tab.texts(css(".lap")) == ["Lap {lap}"]
+  }
 }

@@ -181,3 +181,37 @@ test "a score that's scrolled by wheel or finger stays for eight seconds, and to
   wait(1s)
   expect scrolled(tab) == 512.0 and saved_piece(tab).tune.beats == songs.bars(riff)
 }
+
+test "a key in the score holds it for eight seconds, and then until the next bar" {
+  set_time_limit(120s)
+  tab = open_tab("/")
+  tab.resize(390, 800)
+  tab.set_frame_rate(4)
+  tab.type("Tempo", "80")
+  tab.press_in("Bar 1, beat 1: C", "space")
+  wait(8700ms)
+  expect tab.is_visible("Pause") and scrolled(tab) == 0.0
+  wait(1800ms)
+  expect scrolled(tab) == 384.0
+}
+
+// Bars begin every three seconds. The mouse alone would hold the score until 8 seconds.
+test "a key holds the score afresh after the mouse is let go, but not while it's down" {
+  set_time_limit(120s)
+  (is_key_first, still_until, slides_to) = each((true, 7500ms, 256.0), (false, 11500ms, 512.0))
+  tab = open_with(riff)
+  tab.resize(390, 800)
+  tab.set_frame_rate(4)
+  tab.type("Tempo", "80")
+  tab.click("Play")
+  tab.point_at("Bar 1, beat 3: D", 5.0, 5.0)
+  tab.pointer_down()
+  if is_key_first { tab.press("m") }
+  tab.pointer_up()
+  wait(2s)
+  if not is_key_first { tab.press("m") }
+  wait(still_until - 2s)
+  expect scrolled(tab) == 0.0
+  wait(1400ms)
+  expect scrolled(tab) == slides_to
+}

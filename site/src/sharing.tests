@@ -1,5 +1,5 @@
-import test_tabs { open_tab }
-import ./helpers { QuietSpeaker, fish_count, has_fish, open_with, riff }
+import test_tabs { css, open_tab }
+import ./helpers { QuietSpeaker, fish_count, has_fish, lagoon_code, loop_code, open_with, riff }
 import ./speaker { Speaker }
 
 with test_tabs, Speaker = QuietSpeaker {}
@@ -46,4 +46,16 @@ test "a damaged link says so, and changes nothing" {
   tab.visit("/?loop=minor-120-20-3000")
   expect tab.is_visible("That link is damaged, so its loop couldn't be opened.")
   expect fish_count(tab) == 32
+}
+
+test "a link that's cut off within a lantern fish is damaged, but not one that's cut off before it" {
+  tab = open_tab("/?loop={lagoon_code}-24_6")
+  expect tab.is_visible("That link is damaged, so its loop couldn't be opened.")
+  expect tab.count(css(".toast")) == 1 and loop_code(tab) == lagoon_code
+
+  // Night dive has three more lantern fish.
+  cut_off = "hijaz-240-16-10123021101234543034504320321010-8_7_4_1"
+  tab.visit("/?loop={cut_off}")
+  expect tab.texts(css(".swimmer small")) == ["1/4"] and tab.count(css(".toast")) == 0
+  expect loop_code(tab) == cut_off
 }

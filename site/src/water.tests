@@ -1,6 +1,9 @@
 import random
 import test_tabs { css, open_tab }
-import ./helpers { fish_count, has_fish, open_tune, open_with, saved_piece, silence }
+import ./helpers {
+  choose_from_menu, fish_count, has_fish, lagoon_code, loop_code, open_tune, open_with, saved_piece,
+  silence,
+}
 import ./notes { Degree }
 import ./songs { Song }
 import ./tune { Tune }
@@ -205,4 +208,15 @@ test "starting the loop with Space during a stroke leaves the stroke's first fis
   tab.pointer_up()
   expect tab.is_visible("Pause")
   expect saved_piece(tab).tune.beats == songs.bars("111. .... .... .... .... .... .... ....")
+}
+
+test "a click takes a lantern fish before the fish that it hides, and clearing a bar takes both" {
+  set_time_limit(120s)
+  tab = open_tab("/?loop={lagoon_code}-0_0_4_1-5_6_2_0")
+  tab.click("Bar 1, beat 1: C, one lap in 4")
+  expect loop_code(tab) == "{lagoon_code}-5_6_2_0"
+  tab.click("Bar 1, beat 1: C")
+  expect loop_code(tab) == "major-200-16-03565030135686501356503235321050-5_6_2_0"
+  choose_from_menu(tab, "Bar 2", "Clear this bar")
+  expect loop_code(tab) == "major-200-16-03560000135686501356503235321050"
 }
