@@ -15,6 +15,7 @@ import ./performance
 import ./planner { Planner }
 import ./player
 import ./score { Score }
+import ./scrolling
 import ./seabed { Seabed }
 import ./session
 import ./speaker { Speaker, WebAudio }
@@ -54,7 +55,7 @@ view Page() {
   <main
     class="reef dark"
     class.charted={lookahead.is_shown}
-    style.min-height="max(100dvh, {score.least_page_height}px)"
+    style.min-height="max(100dvh, {scrolling.least_page_height}px)"
     on.keydown={commands.press(event)}
   >
     <Toolbar/>

@@ -1,4 +1,4 @@
-import test_tabs { open_tab }
+import test_tabs { css, open_tab }
 import ./helpers { QuietSpeaker, caption, open_with, play_beats }
 
 with test_tabs
@@ -26,4 +26,13 @@ test "random clicks and keys never break the chart" with Speaker = QuietSpeaker 
   tab.click("Lap 4, bar 7, beat 1: E, surprise 2.3")
   tab.click("Play")
   tab.run_random_steps(40)
+}
+
+test "the page fits the window, with or without a mark" with Speaker = QuietSpeaker {} {
+  set_time_limit(120s)
+  tab = open_tab("/")
+  tab.resize(each(360, 800, 1140), 800)
+  expect not tab.overflows_horizontally(css("html"))
+  tab.click("Mark bar 1, beat 2")
+  expect not tab.overflows_horizontally(css(".planner"))
 }

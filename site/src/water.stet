@@ -5,7 +5,7 @@ import ./notes { Note, degree_count }
 import ./plan
 import ./player
 import ./preview
-import ./score
+import ./scrolling
 import ./speaker
 import ./stroke { Spot }
 import ./tune { beats_per_bar, next_arrival, place_name, step_count }
@@ -16,8 +16,6 @@ data Press { last: Spot, is_stroke: Bool = false, is_in_water: Bool = true }
 
 var press: Press? = none
 
-pub live is_pressed = @press is not none
-
 // A stroke that ends where it began is followed by a click, which mustn't remove what it drew.
 var has_just_drawn = false
 
@@ -27,7 +25,7 @@ var cursor = Spot { step: 0, degree: 0 }
 task release_press {
   loop {
     await Window.wait_for(["pointerup", "pointercancel", "blur", "contextmenu"])
-    if @is_pressed { score.hold_after_press() }
+    if @press is not none { scrolling.release_water() }
     @press = none
   }
 }
@@ -35,7 +33,9 @@ task release_press {
 // A finger is left free to scroll the water, so it only taps.
 fn begin_press(spot: Spot, event: PointerEvent) {
   @has_just_drawn = false
-  if event.button == 0 and not event.touch { @press = Press { last: spot } }
+  if event.button != 0 or event.touch { return }
+  @press = Press { last: spot }
+  scrolling.press_water()
 }
 
 fn drag_to(spot: Spot) {

@@ -13,15 +13,6 @@ fn is_on_phone_screen(tab: BrowserTab, spot: Str) -> Bool {
   0.0 <= box.x and box.x + box.width <= 390.0
 }
 
-test "the page fits the window, with or without a mark" {
-  set_time_limit(120s)
-  tab = open_tab("/")
-  tab.resize(each(360, 800, 1140), 800)
-  expect not tab.overflows_horizontally(css("html"))
-  tab.click("Mark bar 1, beat 2")
-  expect not tab.overflows_horizontally(css(".planner"))
-}
-
 test "on a phone the score follows the playhead, until it's touched" {
   set_time_limit(120s)
   tab = open_with(riff)
