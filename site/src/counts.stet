@@ -11,60 +11,79 @@ import ./plan
 import ./player
 import ./prediction { Prediction, points_after_one, points_after_two }
 import ./tally { Tally, in_wholes, tallies }
-import ./tune { moment_name, place_name, step_at }
+import ./tune { Step, Time, moment_name, place_name, step_at }
 
-table Occasion | at_mark: Str | at_playhead: Str {
-  last         | "Last time"  | "Just heard"
-  next         | "Next time"  | "Up next"
-  picked       | "Picked"     | "Picked"
+type Source = pick | mark | playhead
+
+// A pick comes before the mark, and the mark before the playhead.
+live source: Source = match (lookahead.picked, plan.marked) {
+  (some(_), _) => :pick
+  (none, some(_)) => :mark
+  (none, none) => :playhead
+}
+
+// Each source has its own row of tabs.
+table Tab    | source: Source | label: Str {
+  picked     | :pick          | "Picked"
+  last_time  | :mark          | "Last time"
+  next_time  | :mark          | "Next time"
+  just_heard | :playhead      | "Just heard"
+  up_next    | :playhead      | "Up next"
+}
+
+// A beat's name, and its prediction.
+data Subject { place: Text, hearing: Hearing }
+
+// What a tab shows. It's none if there's no such beat yet, as when the mark's hasn't been played.
+fn subject_of(tab: Tab) -> Subject? {
+  match tab {
+    :picked => charted_at(try lookahead.picked)
+    :last_time => heard_at(try plan.marked)
+    :next_time => forecast_at(try plan.marked)
+    :just_heard => heard_at(try player.playhead)
+    :up_next => forecast_at(step_at(player.now))
+  }
+}
+
+fn charted_at(time: Time) -> Subject? {
+  Subject { place: moment_name(time), hearing: try lookahead.chart.at(time)?.hearing }
+}
+
+fn heard_at(step: Step) -> Subject? {
+  Subject { place: place_name(step), hearing: try player.past.get(step) }
+}
+
+fn forecast_at(step: Step) -> Subject {
+  Subject { place: place_name(step), hearing: player.forecast.at(step) }
 }
 
 pub view Counts() {
-  var at_mark = Occasion.next
-  var at_playhead = Occasion.last
+  // Each row keeps its own choice while another row is shown.
+  var chosen = Map.of([Tab.picked, :next_time, :just_heard], tab => (tab.source, tab))
 
-  live last_step = plan.marked else player.playhead else 0
-  live last = player.past.get(@last_step)
-  live chosen = if plan.marked is none { @at_playhead } else { @at_mark }
-  live occasion = if @last is none { Occasion.next } else { @chosen }
-  live step = if @occasion == :last { @last_step } else { plan.marked else step_at(player.now) }
-  live place = lookahead.picked.map(time => moment_name(time)) else place_name(@step)
-  live hearing = if lookahead.picked is some(time) and lookahead.chart.at(time) is some(cell) {
-    cell.hearing
-  } else if @occasion == :last and @last is some(heard) {
-    heard
-  } else {
-    player.forecast.at(@step)
-  }
-
-  // A picked cell has just one occasion, and leaves the choice between the others as it was.
-  live is_picked = lookahead.picked is not none
-  live occasions: List<Occasion> = if @is_picked { [:picked] } else { [:last, :next] }
-
-  fn choose(occasion: Occasion) {
-    if occasion == :picked { return }
-    if plan.marked is none { @at_playhead = occasion } else { @at_mark = occasion }
-  }
+  live row = Tab.all.filter(tab => tab.source == @source)
+  live enabled = @row.filter(tab => subject_of(tab) is not none)
+  live disabled = @row.filter_map(tab => if @enabled.has(tab) { none } else { @row.find(tab) })
+  live selected = if @enabled.has(@chosen[@source]) { @chosen[@source] } else { @enabled[0] }
+  live subject = subject_of(@selected) else panic("an enabled tab has a subject")
 
   <section class="panel counts" aria-label="The clam's counts">
     <header>
       <h2>"What it expects"</h2>
       <tabs.Tabs
-        id="occasion"
+        id="prediction"
         aria-label="Which prediction"
-        items={@occasions}
-        selected={if @is_picked { :picked } else { @occasion }}
-        disabled={if @last is none and not @is_picked { [0] } else { [] }}
-        on.select={choose(value)}
+        items={@row}
+        selected={@selected}
+        disabled={@disabled}
+        on.select={@chosen[value.source] = value}
       >
-        view label(item) {
-          if plan.marked is none { {item.at_playhead} } else { {item.at_mark} }
-        }
+        view label(tab) { {tab.label} }
       </tabs.Tabs>
     </header>
-    <tabs.Panel id="occasion">
-      <p class="subject">"{@place}: {summary(@hearing)}"</p>
-      <Workings hearing={@hearing}/>
+    <tabs.Panel id="prediction">
+      <p class="subject">"{@subject.place}: {summary(@subject.hearing)}"</p>
+      <Workings hearing={@subject.hearing}/>
     </tabs.Panel>
   </section>
 }
