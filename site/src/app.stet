@@ -6,7 +6,7 @@ import ./commands
 import ./counts { Counts }
 import ./editor
 import ./gauge { Legend }
-import ./lanterns { Lanterns }
+import ./lantern_fish_panel { LanternFishPanel }
 import ./laps { ChartKeys }
 import ./lookahead
 import ./memory
@@ -64,7 +64,7 @@ view Page() {
       <Legend>
         if lookahead.is_shown { <ChartKeys/> }
       </Legend>
-      if lookahead.picked is some(time) { <Lanterns key={time} time={time}/> }
+      if lookahead.picked is some(time) { <LanternFishPanel key={time} time={time}/> }
       <div class="side-panels"><Planner/><Pearls/></div>
       <Stage/>
       <Counts/>

@@ -42,7 +42,8 @@ pub fn Chart.new(performance: Performance, tune: Tune, threshold: Threshold) -> 
   claim every time: Time {
     if result.at(time) is some(cell) {
       cell.is_visit
-        == (tune.beats[time % 32].visitor is some(rare) and time / 32 % rare.period == rare.turn)
+        == (tune.beats[time % 32].lantern_fish is some(lantern_fish)
+          and time / 32 % lantern_fish.period == lantern_fish.turn)
     }
   }
 

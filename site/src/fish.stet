@@ -17,9 +17,9 @@ pub view Fish(degree: Degree) {
   </svg>
 }
 
-// A visitor is a dark fish with a lantern.
+// A dark fish, with a lamp on a rod.
 pub view LanternFish() {
-  <svg class="fish lantern" viewBox="0 0 48 28" aria-hidden="true">
+  <svg class="fish" viewBox="0 0 48 28" aria-hidden="true">
     <path class="body" d={outline}/>
     <path class="rod" d="M15 5Q10 -5 2 0"/>
     <circle class="lamp" cx="1" cy="2" r="3.5"/>

@@ -92,7 +92,9 @@ pub fn count_rows(tab: BrowserTab) -> List<Text> {
 pub const picked_cell = css(`.cell[aria-pressed="true"]`)
 
 // Each note that's offered for the picked cell, with its surprise and its reaction.
-pub fn lantern_fish_offers(tab: BrowserTab) -> List<Text> { tab.texts(css(".lanterns .note")) }
+pub fn lantern_fish_offers(tab: BrowserTab) -> List<Text> {
+  tab.texts(css(".lantern-fish-panel .note"))
+}
 
 // One column of the figures beside the chart, from its first lap to its last.
 pub fn lap_figures(tab: BrowserTab, column: Str) -> Text { tab.texts(css(column)).join(" ") }

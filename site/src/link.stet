@@ -1,16 +1,16 @@
 // A piece written as a short code for a link, such as "major-200-16-13565030…-22_6_4_2". The parts
-// are its scale, tempo, threshold and fish, and then any visitors.
+// are its scale, tempo, threshold and fish, and then any lantern fish.
 import ./clam { Threshold }
 import ./notes { Degree, Scale }
 import ./piece { Piece, Tempo }
-import ./tune { Beat, Beats, Period, Step, Tune, Visitor }
+import ./tune { Beat, Beats, LanternFish, Period, Step, Tune }
 
 pub fn encode(piece: Piece) -> Text {
   var code = "{piece.tune.scale.name}-{piece.tempo}-{piece.threshold}-"
   for beat in piece.tune.beats { code.add("{beat.fish.map(degree => degree + 1) else 0}") }
   for step, beat in piece.tune.beats {
-    visitor = beat.visitor else continue
-    code.add("-{step}_{visitor.degree}_{visitor.period}_{visitor.turn}")
+    lantern_fish = beat.lantern_fish else continue
+    code.add("-{step}_{lantern_fish.degree}_{lantern_fish.period}_{lantern_fish.turn}")
   }
 
   code
@@ -22,8 +22,8 @@ pub fn decode(code: Str) -> Piece? {
   [scale, tempo, threshold, fish, ..] = parts else return none
   var beats = try decode_fish(fish)
   for part in parts[4..] {
-    (step, visitor) = try decode_visitor(part)
-    beats[step].visitor = visitor
+    (step, lantern_fish) = try decode_lantern_fish(part)
+    beats[step].lantern_fish = lantern_fish
   }
 
   Piece {
@@ -38,12 +38,12 @@ fn decode_fish(digits: Str) -> Beats? {
   Beats.of(digits.bytes.map(digit => Beat { fish: Degree.of(Int(digit) - Int('1')) }))
 }
 
-fn decode_visitor(part: Str) -> (Step, Visitor)? {
+fn decode_lantern_fish(part: Str) -> (Step, LanternFish)? {
   numbers = part.split('_').list().map(number => number.to_int())
   [some(step), some(degree), some(period), some(turn)] = numbers else return none
   if not (0 <= turn < period) { return none }
   (
     try Step.of(step),
-    Visitor { degree: try Degree.of(degree), period: try Period.of(period), turn },
+    LanternFish { degree: try Degree.of(degree), period: try Period.of(period), turn },
   )
 }

@@ -38,17 +38,17 @@ pub fn toggle_pick(time: Time) {
 
 pub fn drop_pick() { @last_picked = none }
 
-// What `place_lantern` would make of the picked cell.
-pub fn try_lantern(degree: Degree, period: Period) -> Trial? {
-  trial.lantern(player.so_far, editor.tune, editor.threshold, try @picked, degree, period)
+// What `place_lantern_fish` would make of the picked cell.
+pub fn try_lantern_fish(degree: Degree, period: Period) -> Trial? {
+  trial.lantern_fish(player.so_far, editor.tune, editor.threshold, try @picked, degree, period)
 }
 
-pub fn place_lantern(degree: Degree, period: Period) {
+pub fn place_lantern_fish(degree: Degree, period: Period) {
   time = @picked else return
   editor.change(it => it.plant(time, degree, period))
 }
 
-pub fn remove_lantern() {
+pub fn remove_lantern_fish() {
   time = @picked else return
-  editor.change(it => it.remove_visitor(step_at(time)))
+  editor.change(it => it.remove_lantern_fish(step_at(time)))
 }

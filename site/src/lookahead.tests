@@ -135,14 +135,14 @@ test "looking ahead, picking and comparing are silent, and leave all else as it 
 
 // The rest is a plain model of the chart and the offers. It keeps every beat that was played, and
 // each lantern fish as it was placed.
-data Lantern { note: Note, time: Int, period: Int }
-data Model { fish: List<Note?>, lanterns: Map<Int, Lantern> = Map(), heard: List<Note?> = [] }
+data Placed { note: Note, time: Int, period: Int }
+data Model { fish: List<Note?>, lantern_fish: Map<Int, Placed> = Map(), heard: List<Note?> = [] }
 
 fn Model.sound(self, time: Int) -> Note? {
   regular = @fish[time % 32]
-  lantern = @lanterns.get(time % 32) else return regular
-  if (time - lantern.time).abs() % (32 * lantern.period) == 0 { return lantern.note }
-  if regular == lantern.note { none } else { regular }
+  placed = @lantern_fish.get(time % 32) else return regular
+  if (time - placed.time).abs() % (32 * placed.period) == 0 { return placed.note }
+  if regular == placed.note { none } else { regular }
 }
 
 fn Model.play_until(edit self, time: Int) {
@@ -158,8 +158,8 @@ fn Model.outlook(take self, time: Int) -> Text {
   "{note.label}, surprise {(tenths / 10).with_commas()}.{tenths % 10}{ending}"
 }
 
-fn Model.placing(take self, lantern: Lantern) -> Model {
-  @lanterns[lantern.time % 32] = lantern
+fn Model.placing(take self, placed: Placed) -> Model {
+  @lantern_fish[placed.time % 32] = placed
   self
 }
 
@@ -183,16 +183,16 @@ test "as fish are placed and removed between beats, the chart and the offers kee
     period = 2 + dice.below(3)
     tab.click(cell_name(model, time))
     tab.click("1 lap in {period}")
-    lanterns = Scale.major.notes().map(note => Lantern { note, time, period })
-    offers = lanterns.map(lantern => "Place {model.placing(lantern).outlook(time)}")
+    candidates = Scale.major.notes().map(note => Placed { note, time, period })
+    offers = candidates.map(placed => "Place {model.placing(placed).outlook(time)}")
     expect offers.all(offer => tab.is_visible(offer))
 
     choice = dice.below(8)
     tab.click(offers[choice])
-    model = model.placing(lanterns[choice])
+    model = model.placing(candidates[choice])
     if dice.below(4) == 0 {
       tab.click("Remove lantern fish")
-      _ = model.lanterns.swap_remove(time % 32)
+      _ = model.lantern_fish.swap_remove(time % 32)
     }
 
     for later in now..(now / 32 + 12) * 32 {

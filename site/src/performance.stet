@@ -163,7 +163,7 @@ spec fn planted(tune: Tune, suggestion: Suggestion, period: Period?) -> Tune {
   changed
 }
 
-// A suggestion that's added, as a regular fish or a visitor, does just what was said of it.
+// A suggestion that's added, as a regular fish or a lantern fish, does just what was said of it.
 pub proof fn suggestions_keep_their_promise(
   start: Performance,
   tune: Tune,

@@ -48,7 +48,7 @@ fn laps_with_a_snap(period: Period?) -> List<Int> {
   laps.filter(lap => played_until(lap * 32 + 30, tune).next(tune, 16).0.reaction == :snap)
 }
 
-test "a regular fish soon stops startling the clam, but a rare visitor goes on working" {
+test "a regular fish soon stops startling the clam, but a lantern fish goes on working" {
   // On the second lap, B has been heard there once in 15 times, for a surprise of 16.8.
   expect laps_with_a_snap(none) == [0, 1]
   expect laps_with_a_snap(4) == [0, 4, 8]

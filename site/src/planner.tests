@@ -70,7 +70,7 @@ test "the page says so when no note would make the clam snap, and the threshold 
   expect caption(tab) == ["Shut tight", "Snapped at C: surprise 13.0"]
 }
 
-test "a visitor for a beat that has gone by comes on the very next lap, and then stays away" {
+test "a lantern fish for a beat that has gone by comes on the very next lap, and then stays away" {
   tab = open_with(riff)
   play_beats(tab, 10)
   tab.click("Mark bar 1, beat 3")

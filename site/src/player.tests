@@ -13,7 +13,7 @@ with test_tabs, Speaker = QuietSpeaker {}
 type Move =
   | leave_it
   | preview(is_cut_short: Bool)
-  | add_suggestion(is_visitor: Bool)
+  | add_suggestion(is_lantern_fish: Bool)
   | click_water(Degree)
   | set_scale(Scale)
   | set_threshold(Threshold)
@@ -90,8 +90,8 @@ fn play_out(moves: [Move]) {
         tab.click("Preview")
         wait(if is_cut_short { 300ms } else { 2s })
       }
-      :add_suggestion(is_visitor) => {
-        tab.type("How often it swims", if is_visitor { "1 lap in 3" } else { "Every lap" })
+      :add_suggestion(is_lantern_fish) => {
+        tab.type("How often it swims", if is_lantern_fish { "1 lap in 3" } else { "Every lap" })
         tab.click(css(".accept"))
       }
       :click_water(degree) => tab.click(css("#spot-{heard.size}-{degree}"))

@@ -18,7 +18,7 @@ test "copying a bar to every bar keeps a fish that a lantern fish is hiding in i
   tab = open_tab("/")
   tab.click("Laps ahead")
   tab.click(css("#cell-32"))
-  tab.click(css(".lanterns .note:first-child"))
+  tab.click(css(".lantern-fish-panel .note:first-child"))
   choose_from_menu(tab, "Bar 1", "Copy to every bar")
   expect loop_code(tab) == "major-200-16-13560356035603560356035603560356-0_0_4_1"
   tab.click("Remove lantern fish")

@@ -111,7 +111,7 @@ test "the water never moves under a held mouse, even if a panel below it goes" {
   if is_playing { tab.click("Play") }
   tab.scroll_by(css("#cell-20"), 0.0, 240.0)
   check_held_still(tab, "Bar 1, beat 3: D", key: if is_playing { none } else { "space" })
-  expect tab.count(css(".lanterns")) == 0
+  expect tab.count(css(".lantern-fish-panel")) == 0
 }
 
 fn shows_playhead(tab: BrowserTab) -> Bool { is_on_phone_screen(tab, css(".moment.lit")) }

@@ -79,12 +79,12 @@
 }
 
 /* A picked cell's counts go next to its offers, just under the chart. */
-.seabed:has(> :global(.lanterns)) > :global(.counts) {
+.seabed:has(> :global(.lantern-fish-panel)) > :global(.counts) {
   grid-column: 1 / -1;
   order: -2;
   align-self: start;
 }
 
 @media (width >= 1120px) {
-  .seabed:has(> :global(.lanterns)) > :global(.counts) { grid-area: 1 / 3 / 3 }
+  .seabed:has(> :global(.lantern-fish-panel)) > :global(.counts) { grid-area: 1 / 3 / 3 }
 }

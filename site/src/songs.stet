@@ -3,6 +3,7 @@ import ./notes { Degree }
 import ./piece { Piece }
 import ./tune { Beat, Beats, Tune, step_count }
 
+// A "visitor" in these blurbs is a lantern fish.
 pub table Song | title: Str   | blurb: Str {
   lagoon       | "Lagoon"     | "Easy to learn, and soon dull"
   ambush       | "Ambush"     | "A lullaby with a rare visitor"

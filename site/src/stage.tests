@@ -90,7 +90,7 @@ fn swollen(tab: BrowserTab, step: Int) -> List<Note> {
 }
 
 // A B takes the E's place on the first lap, and on every other one after it.
-fn open_with_lantern() -> BrowserTab {
+fn open_with_lantern_fish() -> BrowserTab {
   var tune = Tune { beats: songs.bars("135. .... .... .... .... .... .... ....") }
   tune.plant(1, 6, 2)
   open_tune(tune)
@@ -98,14 +98,14 @@ fn open_with_lantern() -> BrowserTab {
 
 test "the lantern fish swells when it's stepped to, and not the fish that it stands in for" {
   set_time_limit(120s)
-  tab = open_with_lantern()
+  tab = open_with_lantern_fish()
   step_beats(tab, 2)
   expect swollen(tab, 1) == [:b]
 }
 
 test "however a beat is played, the only fish that swells is the one that's heard" {
   set_time_limit(120s)
-  tab = open_with_lantern()
+  tab = open_with_lantern_fish()
   laps_before = each(0, 1)
   if laps_before > 0 { play_beats(tab, 32 * laps_before) }
 

@@ -43,7 +43,10 @@ pub fn extend_stroke(edit tune: Tune, from: Spot, to: Spot) {
       }
   }
 
-  claim every step: Step { tune.beats[step].visitor == old tune.beats[step].visitor }
+  claim every step: Step {
+    tune.beats[step].lantern_fish == old tune.beats[step].lantern_fish
+  }
+
   claim tune.scale == old tune.scale
 
   for step in (min(from.step, to.step) + 1)..max(from.step, to.step) {

@@ -51,7 +51,7 @@ fn trial_at(start: Performance, tune: Tune, threshold: Threshold, time: Time) ->
 }
 
 // How the clam would take a lantern fish at `time`, once it's placed there.
-pub fn lantern(
+pub fn lantern_fish(
   start: Performance,
   tune: Tune,
   threshold: Threshold,
@@ -78,7 +78,7 @@ pub proof fn a_placed_fish_is_charted_as_it_was_offered(
   require start.now <= time < horizon(start.now)
 
   spec placed = with_fish(tune, time, degree, period)
-  claim if lantern(start, tune, threshold, time, degree, period) returns offer {
+  claim if lantern_fish(start, tune, threshold, time, degree, period) returns offer {
     if Chart(start, placed, threshold) returns shown {
       shown.at(time) is some(cell) and cell.is_visit and agrees(cell.hearing, offer)
     }

@@ -41,48 +41,55 @@ pub fn moment_name(time: Time) -> Text {
 pub type Period = Int where 2 <= it <= 4
 
 // A fish that comes only on one lap in `period`, which gives the clam time to forget it.
-pub data Visitor { degree: Degree, period: Period, turn: Int } where 0 <= turn < period
+pub data LanternFish { degree: Degree, period: Period, turn: Int } where 0 <= turn < period
 
-pub fn Visitor.is_due(self, time: Time) -> Bool { lap_at(time) % @period == @turn }
+pub fn LanternFish.is_due(self, time: Time) -> Bool { lap_at(time) % @period == @turn }
 
-// Whatever its turn, a visitor stays away for the laps in between, and then does come back.
-pub proof fn visits_are_a_period_apart(visitor: Visitor, visit: Time, later: Time) {
-  require visitor.is_due(visit)
+// Whatever its turn, a lantern fish stays away for the laps in between, and then does come back.
+pub proof fn visits_are_a_period_apart(lantern_fish: LanternFish, visit: Time, later: Time) {
+  require lantern_fish.is_due(visit)
 
   spec laps_later = lap_at(later) - lap_at(visit)
-  claim if 0 < laps_later < visitor.period { not visitor.is_due(later) }
-  claim if laps_later == visitor.period { visitor.is_due(later) }
+  claim if 0 < laps_later < lantern_fish.period { not lantern_fish.is_due(later) }
+  claim if laps_later == lantern_fish.period { lantern_fish.is_due(later) }
 }
 
-// A visitor takes the regular fish's place on the laps that it comes.
-pub data Beat { fish: Degree? = none, visitor: Visitor? = none }
+// A lantern fish takes the regular fish's place on the laps that it comes.
+pub data Beat { fish: Degree? = none, lantern_fish: LanternFish? = none }
 
-// A regular fish that's in the visitor's own spot is hidden, and silent, until the visitor goes.
+// A regular fish is hidden, and silent, for as long as a lantern fish has the same spot.
 fn Beat.visible_fish(self) -> Degree? {
-  if @visitor?.degree == @fish { none } else { @fish }
+  if @lantern_fish?.degree == @fish { none } else { @fish }
 }
 
 pub type Beats = List<Beat> where it.size == step_count
 
 pub data Tune { scale: Scale = :major, beats: Beats = List.filled(step_count, Beat {}) }
 
-pub Visitor is Json
-pub Beat is Json
+pub LanternFish is Json
 pub Tune is Json
+
+// Players' saved loops call a lantern fish "visitor", so that name has to stay here.
+pub Beat is Json { lantern_fish as "visitor" }
 
 pub fn Tune.degree_at(self, time: Time) -> Degree? {
   spec here = @beats[time % 32]
-  claim result == match here.visitor {
-    some(rare) if rare.is_due(time) => some(rare.degree)
-    some(rare) if here.fish == rare.degree => none
+  claim result == match here.lantern_fish {
+    some(lantern_fish) if lantern_fish.is_due(time) => some(lantern_fish.degree)
+    some(lantern_fish) if here.fish == lantern_fish.degree => none
     else => here.fish
   }
 
-  // A visitor's note is never heard on a lap that it skips, however the tune was made.
-  claim if here.visitor is some(rare) and not rare.is_due(time) { result != rare.degree }
+  // A lantern fish's note is never heard on a lap that it skips, however the tune was made.
+  claim if here.lantern_fish is some(lantern_fish) and not lantern_fish.is_due(time) {
+    result != lantern_fish.degree
+  }
 
   beat = @beats[step_at(time)]
-  if beat.visitor is some(visitor) and visitor.is_due(time) { return visitor.degree }
+  if beat.lantern_fish is some(lantern_fish) and lantern_fish.is_due(time) {
+    return lantern_fish.degree
+  }
+
   beat.visible_fish()
 }
 
@@ -93,33 +100,33 @@ pub fn Tune.sound_at(self, time: Time) -> Note? {
 }
 
 pub fn Tune.is_visited_at(self, time: Time) -> Bool {
-  @beats[step_at(time)].visitor is some(visitor) and visitor.is_due(time)
+  @beats[step_at(time)].lantern_fish is some(lantern_fish) and lantern_fish.is_due(time)
 }
 
 pub fn Tune.is_empty(self) -> Bool { @beats.all(beat => beat == Beat {}) }
 
 pub fn Tune.has_fish(self, step: Step, degree: Degree) -> Bool {
-  @beats[step].fish == degree or @beats[step].visitor?.degree == degree
+  @beats[step].fish == degree or @beats[step].lantern_fish?.degree == degree
 }
 
 // A beat has room for one regular fish, so this replaces any that's there.
 pub fn Tune.add_fish(edit self, step: Step, degree: Degree) { @beats[step].fish = degree }
 
-// If a visitor shares its spot with a regular fish, the visitor goes first.
+// If a lantern fish shares its spot with a regular fish, the lantern fish goes first.
 pub fn Tune.remove_fish(edit self, step: Step, degree: Degree) {
   edit beat = @beats[step]
-  if beat.visitor?.degree == degree {
-    beat.visitor = none
+  if beat.lantern_fish?.degree == degree {
+    beat.lantern_fish = none
   } else if beat.fish == degree {
     beat.fish = none
   }
 }
 
-pub fn Tune.remove_visitor(edit self, step: Step) {
+pub fn Tune.remove_lantern_fish(edit self, step: Step) {
   claim @beats[step] == Beat { fish: old @beats[step].fish } and @scale == old @scale
   claim every other in 0..step_count { other == step or @beats[other] == old @beats[other] }
 
-  @beats[step].visitor = none
+  @beats[step].lantern_fish = none
 }
 
 // Makes a note sound at `time`, and again every `period` laps, or on every lap if that's none.
@@ -127,7 +134,7 @@ pub fn Tune.plant(edit self, time: Time, degree: Degree, period: Period?) {
   claim @sound_at(time) == some(@scale.note(degree)) and @scale == old @scale
   claim every step in 0..step_count { step == step_at(time) or @beats[step] == old @beats[step] }
 
-  // On the laps that a visitor skips, the beat has the regular fish that it had before, unless
+  // On the laps that a lantern fish skips, the beat has the regular fish that it had before, unless
   // that's the very same note.
   spec regular = old @beats[step_at(time)].fish
   spec stand_in = if regular == degree { none } else { regular }
@@ -140,7 +147,11 @@ pub fn Tune.plant(edit self, time: Time, degree: Degree, period: Period?) {
 
   edit beat = @beats[step_at(time)]
   match period {
-    some(laps) => beat.visitor = Visitor { degree, period: laps, turn: lap_at(time) % laps }
+    some(laps) => beat.lantern_fish = LanternFish {
+      degree,
+      period: laps,
+      turn: lap_at(time) % laps,
+    }
     none => beat = Beat { fish: degree }
   }
 }
@@ -152,7 +163,7 @@ pub fn Tune.planted(self, time: Time, degree: Degree, period: Period?) -> Tune {
   changed
 }
 
-// Visitors stay where they are, since a trick that's in every bar is no trick.
+// Lantern fish stay where they are, since a trick that's in every bar is no trick.
 pub fn Tune.copy_bar(edit self, from: Bar, to: Bar) {
   // Copying a bar never changes that bar.
   claim every step: Step {
@@ -180,11 +191,14 @@ pub fn Tune.copy_to_every_bar(edit self, from: Bar) {
   for to in 0..bar_count { @copy_bar(from, to) }
 }
 
-// A beat that's copied over keeps its own visitor, and gets a rest in place of a hidden fish.
+// A beat that's copied over keeps its own lantern fish, and gets a rest in place of a hidden fish.
 spec fn copied(tune: Tune, from: Bar, step: Step) -> Beat {
   source = tune.beats[from * 4 + step % 4]
-  is_hidden = source.visitor is some(rare) and source.fish == rare.degree
-  Beat { fish: if is_hidden { none } else { source.fish }, visitor: tune.beats[step].visitor }
+  is_hidden = source.lantern_fish is some(lantern_fish) and source.fish == lantern_fish.degree
+  Beat {
+    fish: if is_hidden { none } else { source.fish },
+    lantern_fish: tune.beats[step].lantern_fish,
+  }
 }
 
 pub fn Tune.clear_bar(edit self, bar: Bar) {

@@ -15,7 +15,7 @@ test "a beat holds one regular fish, which sounds in the tune's scale" {
   expect tune.is_empty()
 }
 
-test "a visitor stands in for the regular fish on its own laps" {
+test "a lantern fish stands in for the regular fish on its own laps" {
   var tune = Tune {}
   tune.add_fish(5, 0)
   tune.plant(37, 6, 3)
@@ -24,7 +24,7 @@ test "a visitor stands in for the regular fish on its own laps" {
   expect tune.beats[5] == Beat { fish: 0 }
 }
 
-test "a visitor comes on one lap in its period, whichever lap it starts on" {
+test "a lantern fish comes on one lap in its period, whichever lap it starts on" {
   (first_lap, period, laps) = each(
     (0, 2, "x.x.x.x.x"),
     (1, 2, ".x.x.x.x."),
@@ -43,14 +43,14 @@ test "a visitor comes on one lap in its period, whichever lap it starts on" {
   expect heard.join("") == laps
 }
 
-test "planting a regular fish sends the visitor away" {
+test "planting a regular fish sends the lantern fish away" {
   var tune = Tune {}
   tune.plant(5, 6, 2)
   tune.plant(5, 3, none)
   expect tune.beats[5] == Beat { fish: 3 }
 }
 
-test "a bar is copied with its rests, and without its visitors" {
+test "a bar is copied with its rests, and without its lantern fish" {
   var tune = Tune {}
   tune.add_fish(4, 1)
   tune.add_fish(7, 2)
@@ -62,7 +62,7 @@ test "a bar is copied with its rests, and without its visitors" {
   expect tune.beats[..28].all(beat => beat == Beat {})
 }
 
-test "drawing or copying a fish onto a visitor's spot doesn't make its note sound on every lap" {
+test "drawing or copying a fish onto a lantern fish's spot doesn't make its note sound on every lap" {
   var tune = Tune {}
   tune.add_fish(1, 6)
   tune.plant(5, 6, 2)
@@ -70,7 +70,7 @@ test "drawing or copying a fish onto a visitor's spot doesn't make its note soun
   expect [5, 37].map(time => tune.degree_at(time)) == [6, none]
 }
 
-test "a fish that's hidden by a visitor isn't copied, and is back once the visitor goes" {
+test "a fish that's hidden by a lantern fish isn't copied, and is back once the lantern fish goes" {
   var tune = Tune {}
   tune.add_fish(5, 6)
   tune.plant(5, 6, 2)

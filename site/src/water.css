@@ -56,7 +56,7 @@
   animation: bob 1.4s ease-in-out infinite alternate;
 }
 
-/* A visitor and the regular fish share a beat, and this one won't sound next time. */
+/* A lantern fish and the regular fish share a beat, and this one won't sound next time. */
 .swimmer.away { opacity: 0.45 }
 
 .sounding .swimmer {

@@ -122,7 +122,11 @@ fn has_just_sounded(note: Note) -> Bool {
 view SpotButton(spot: Spot) {
   live beat = editor.tune.beats[spot.step]
   live has_fish = editor.tune.has_fish(spot.step, spot.degree)
-  live visitor = if @beat.visitor?.degree == spot.degree { @beat.visitor } else { none }
+  live lantern_fish = if @beat.lantern_fish?.degree == spot.degree {
+    @beat.lantern_fish
+  } else {
+    none
+  }
 
   // While the loop plays, the lit beat shows the fish that has just sounded.
   live arrival = next_arrival(spot.step, max(player.now - Int(player.is_playing), 0))
@@ -138,7 +142,13 @@ view SpotButton(spot: Spot) {
     class.marked={plan.marked == spot.step}
     class.lit={@is_lit}
     class.sounding={@is_lit and has_just_sounded(@note)}
-    aria-label={if @visitor is some(rare) { "{@name}, one lap in {rare.period}" } else { @name }}
+    aria-label={
+      if @lantern_fish is some(lantern_fish) {
+        "{@name}, one lap in {lantern_fish.period}"
+      } else {
+        @name
+      }
+    }
     aria-pressed={@has_fish}
     tabindex={if @cursor == spot { 0 } else { -1 }}
     on.focus={@cursor = spot}
@@ -148,9 +158,9 @@ view SpotButton(spot: Spot) {
   >
     if @has_fish {
       <span class="swimmer" class.away={@is_away} style.animation-delay="{spot.step * -170}ms">
-        if @visitor is some(rare) {
+        if @lantern_fish is some(lantern_fish) {
           <LanternFish/>
-          <small>"1/{rare.period}"</small>
+          <small>"1/{lantern_fish.period}"</small>
         } else {
           <Fish degree={spot.degree}/>
         }

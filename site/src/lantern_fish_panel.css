@@ -1,4 +1,4 @@
-.lanterns {
+.lantern-fish-panel {
   display: flex;
   flex-wrap: wrap;
   grid-column: 1 / -1;
@@ -38,7 +38,7 @@ h2 { flex: 1 1 auto }
 
 /* The counts are beside it here. The button to remove a fish comes and goes, and moves no other. */
 @media (width >= 1120px) {
-  .lanterns { grid-area: 1 / 1 / auto / 3 }
+  .lantern-fish-panel { grid-area: 1 / 1 / auto / 3 }
 
   h2 { order: -2; flex-basis: 0 }
 

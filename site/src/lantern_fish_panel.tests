@@ -18,7 +18,7 @@ fn lagoon_with_a_pick() -> BrowserTab {
 
 test "each note shows the surprise that it would have, after its own earlier visits" {
   tab = lagoon_with_a_pick()
-  expect tab.texts(css(".lanterns h2")) == ["A lantern fish for lap 4, bar 7, beat 1"]
+  expect tab.texts(css(".lantern-fish-panel h2")) == ["A lantern fish for lap 4, bar 7, beat 1"]
   expect lantern_fish_offers(tab) == [
     "C 2.3 calm", "D 80.7 snap", "E 31.3 snap", "F 410.8 snap", "G 24.2 snap", "A 43.0 snap",
     "B 410.8 snap", "C′ 130.2 snap",
@@ -33,9 +33,9 @@ test "each new pick starts at 1 lap in 4, and the offers go with the pick" {
   tab = lagoon_with_a_pick()
   tab.click("1 lap in 2")
   tab.click("Play one beat")
-  expect tab.texts(css(`.lanterns [aria-pressed="true"]`)) == ["1 lap in 2"]
+  expect tab.texts(css(`.lantern-fish-panel [aria-pressed="true"]`)) == ["1 lap in 2"]
   tab.click(css("#cell-9"))
-  expect tab.texts(css(`.lanterns [aria-pressed="true"]`)) == ["1 lap in 4"]
+  expect tab.texts(css(`.lantern-fish-panel [aria-pressed="true"]`)) == ["1 lap in 4"]
   tab.click(css("#cell-9"))
   expect lantern_fish_offers(tab).is_empty()
 }
@@ -104,5 +104,7 @@ test "on a phone, a finger picks a cell and places a fish, and the offers fit" {
   expect tab.bounding_box(css("#cell-120")).height >= 24.0
   tab.tap("Place F, surprise 410.8, a snap")
   expect tab.is_visible("Remove lantern fish")
-  expect not tab.overflows_horizontally(css("html, .lanterns, .lanterns button"))
+  expect not tab.overflows_horizontally(
+    css("html, .lantern-fish-panel, .lantern-fish-panel button")
+  )
 }
