@@ -14,7 +14,7 @@
   --coral: #ff7a66;
   --calm: #6fe3c1;
 
-  /* The width of the column of labels beside the water, which the gauge lines up with. */
+  /* The width of the column of labels beside the water, which the strip lines up with. */
   --gutter: 4rem;
 }
 

@@ -5,9 +5,8 @@ import widgets/tooltips
 import ./commands
 import ./counts { Counts }
 import ./editor
-import ./gauge { Legend }
 import ./lantern_fish_panel { LanternFishPanel }
-import ./laps { ChartKeys }
+import ./laps { ChartLegend }
 import ./lookahead
 import ./memory
 import ./pearls { Pearls }
@@ -20,6 +19,7 @@ import ./seabed { Seabed }
 import ./session
 import ./speaker { Speaker, WebAudio }
 import ./stage { Stage }
+import ./strip { Legend }
 import ./toolbar { Toolbar }
 import ./trial
 
@@ -62,7 +62,7 @@ view Page() {
     <Score/>
     <Seabed>
       <Legend>
-        if lookahead.is_shown { <ChartKeys/> }
+        if lookahead.is_shown { <ChartLegend/> }
       </Legend>
       if lookahead.picked is some(time) { <LanternFishPanel key={time} time={time}/> }
       <div class="side-panels"><Planner/><Pearls/></div>

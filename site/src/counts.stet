@@ -3,7 +3,7 @@ import extra/data_table
 import widgets/tabs
 import ./clam { Hearing }
 import ./editor
-import ./gauge { summary }
+import ./strip { summary }
 import ./lookahead
 import ./memory { Count }
 import ./notes { Note }

@@ -17,8 +17,11 @@ tested claim @history.max_steps >= Size.max_items()
 live saved = storage.slot("clam.piece", Song.lagoon.piece(), on.outside_change: @history.clear())
 
 pub live current: Piece = @saved.value
+
+// Other files read these two from here, and so aren't woken when the rest of the piece changes.
 pub live tune: Tune = @current.tune
 pub live threshold: Threshold = @current.threshold
+
 pub live can_undo = @history.can_undo()
 pub live can_redo = @history.can_redo()
 

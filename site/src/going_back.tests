@@ -22,10 +22,10 @@ test "with less than a bar played, it goes back to a clam that has heard nothing
   expect tab.is_disabled(back) and tab.screen() == new_page
 
   play_beats(tab, 3)
-  expect tab.count(css(".gauge .last")) == 3
+  expect tab.count(css(".strip .last")) == 3
   tab.click(back)
   expect caption(tab) == ["Wary", "It hasn't heard a thing yet."]
-  expect tab.count(css(".gauge .last")) == 0 and tab.is_disabled(back)
+  expect tab.count(css(".strip .last")) == 0 and tab.is_disabled(back)
   tab.click("Play one beat")
   expect caption(tab)[1] == "Flinched at C: surprise 13.0"
 }

@@ -1,7 +1,7 @@
 // The panel that offers each note of the scale as a lantern fish for the picked cell.
 import icons { Icon }
 import ./editor
-import ./gauge { note_summary }
+import ./strip { note_summary }
 import ./lookahead
 import ./notes { Degree, degree_count }
 import ./speaker

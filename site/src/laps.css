@@ -42,7 +42,7 @@
 
 .snaps.any { color: #ffb3a7 }
 
-.cell, .key {
+.cell, .swatch {
   position: relative;
   display: grid;
   grid-template: 100% / 100%;
@@ -120,7 +120,7 @@ ul {
 
 li { gap: 0.35rem }
 
-.key {
+.swatch {
   width: 16px;
   height: 13px;
   border-radius: 2px;

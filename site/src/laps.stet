@@ -2,7 +2,7 @@
 import browser
 import extra/data_table/cells
 import ./chart { laps_shown }
-import ./gauge { summary }
+import ./strip { summary }
 import ./lookahead
 import ./player
 import ./tune {
@@ -113,10 +113,10 @@ table description(is_visit: Bool, is_asleep: Bool) -> Str? {
 }
 
 // The chart's part of the legend. Its colors are the strip's, which the rest explains.
-pub view ChartKeys() {
+pub view ChartLegend() {
   <ul>
-    <li><span class="key"><span class="sign is-rest"></span></span>"A rest"</li>
-    <li><span class="key"><span class="lamp"></span></span>"A lantern fish visits"</li>
-    <li><span class="key asleep"></span>"The clam sleeps"</li>
+    <li><span class="swatch"><span class="sign is-rest"></span></span>"A rest"</li>
+    <li><span class="swatch"><span class="lamp"></span></span>"A lantern fish visits"</li>
+    <li><span class="swatch asleep"></span>"The clam sleeps"</li>
   </ul>
 }

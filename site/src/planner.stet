@@ -4,7 +4,7 @@ import ./audition { audition }
 import ./clam { highest_threshold, lowest_threshold }
 import ./editor
 import ./fish { Fish }
-import ./gauge { summary }
+import ./strip { summary }
 import ./performance { Suggestion }
 import ./plan
 import ./player
@@ -37,10 +37,10 @@ pub view Planner() {
         aria-label="Threshold"
         min={lowest_threshold}
         max={highest_threshold}
-        value={editor.current.threshold}
+        value={editor.threshold}
         on.input={editor.set_threshold(value)}
       />
-      <output>{editor.current.threshold}</output>
+      <output>{editor.threshold}</output>
     </label>
   </section>
 }

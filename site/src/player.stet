@@ -26,8 +26,8 @@ pub var last_snap: Time? = none
 tested claim (@latest?.reaction == :snap) == (@last_snap == @now - 1)
 
 pub live now = @session.now()
-pub live listener: Clam = @so_far.clam
-pub live forecast = @so_far.forecast(editor.tune, editor.current.threshold)
+pub live clam: Clam = @so_far.clam
+pub live forecast = @so_far.forecast(editor.tune, editor.threshold)
 pub live past: Map<Step, Hearing> = @session.past
 
 // A copy to look further ahead from.
@@ -99,12 +99,12 @@ task keep_time {
 
 fn play_beat(lateness: Duration) {
   time = copy @now
-  (hearing, dares) = @session.play(editor.tune, editor.current.threshold, plan.marked)
+  (hearing, dares) = @session.play(editor.tune, editor.threshold, plan.marked)
   if hearing.reaction == :snap { @last_snap = time }
 
   var sounds = sounds_of(hearing)
-  if time % 2 == 0 and @listener.openness() > 0 {
-    sounds.push(:hum(@listener.openness(), editor.current.beat_length() * 2))
+  if time % 2 == 0 and @clam.openness() > 0 {
+    sounds.push(:hum(@clam.openness(), editor.current.beat_length() * 2))
   }
 
   speaker.play(sounds, lateness: lateness)

@@ -1,10 +1,10 @@
-// The ruler, the water, the gauge and the chart, which scroll sideways together on a narrow screen.
+// The ruler, the water, the strip and the chart, which scroll sideways together on a narrow screen.
 import ./commands
-import ./gauge { Gauge }
 import ./laps { LapsAhead }
 import ./lookahead
 import ./ruler { Ruler }
 import ./scrolling { Scroller }
+import ./strip { Strip }
 import ./water { Water }
 
 pub view Score() {
@@ -12,7 +12,7 @@ pub view Score() {
     <Ruler/>
     <div on.keydown={commands.take_space(event)} on.keyup={commands.take_space_release(event)}>
       <Water/>
-      <Gauge/>
+      <Strip/>
       if lookahead.is_shown { <LapsAhead/> }
     </div>
   </Scroller>

@@ -14,18 +14,18 @@ const shadow_spacing = 96
 const shadow_reach = 7
 
 pub view Stage() {
-  live mood = player.listener.mood()
+  live mood = player.clam.mood()
   live reaction = player.latest?.reaction else :rest
 
   <div class="stage">
     <svg
       viewBox="-220 -255 440 380"
       role="img"
-      aria-label="The clam is {player.listener.openness()}% open"
+      aria-label="The clam is {player.clam.openness()}% open"
     >
       <g class="reaction-{@reaction.name}">
         <GiantClam
-          openness={player.listener.openness()}
+          openness={player.clam.openness()}
           mood={@mood}
           pearls={pearls.count}
           wears_earmuffs={preview.play.running}

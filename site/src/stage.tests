@@ -139,11 +139,11 @@ test "nothing is heard while it's paused, and starting over brings a new clam" {
   before = tab.screen()
   wait(10s)
   expect tab.screen() == before
-  expect tab.count(css(".gauge .last")) == 32
+  expect tab.count(css(".strip .last")) == 32
 
   tab.click("Play")
   tab.click("Start over with a new clam")
   wait(1s)
   expect caption(tab) == ["Wary", "It hasn't heard a thing yet."] and tab.is_visible("Lap 1")
-  expect tab.count(css(".gauge .last, .splash")) == 0
+  expect tab.count(css(".strip .last, .splash")) == 0
 }

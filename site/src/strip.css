@@ -1,4 +1,4 @@
-.gauge {
+.strip {
   position: relative;
   display: grid;
   grid-template-columns: var(--gutter) repeat(32, minmax(0, 1fr));
@@ -49,7 +49,7 @@
   transition: height 0.25s;
 }
 
-.last, .key-last {
+.last, .swatch-last {
   width: 8px;
   height: 8px;
   border: 1.5px solid white;
@@ -63,7 +63,7 @@
   translate: -50% 50%;
 }
 
-.threshold, .key-threshold { border-top: 1.5px dashed var(--coral) }
+.threshold, .swatch-threshold { border-top: 1.5px dashed var(--coral) }
 
 .threshold {
   position: absolute;
@@ -96,16 +96,16 @@
   margin: 0;
 }
 
-.key-next {
+.swatch-next {
   width: 7px;
   height: 11px;
   border-radius: 2px 2px 0 0;
   background: var(--mist);
 }
 
-.key-threshold { width: 16px }
+.swatch-threshold { width: 16px }
 
-.key-color {
+.swatch-color {
   width: 9px;
   height: 9px;
   border-radius: 2px;

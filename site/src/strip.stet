@@ -10,7 +10,7 @@ import ./tune { Step, beats_per_bar, lap_at, next_arrival, place_name, step_coun
 // The scale is logarithmic, and reaches the top at a surprise of 2^8.
 const doublings_shown = 8.0
 
-// How far up the gauge a surprise is, in percent.
+// How far up the strip a surprise is, in percent.
 fn height_of(surprise: Surprise) -> F64 {
   min((F64(surprise.tenths) / 10.0).log2() / doublings_shown * 100.0, 100.0).round_to(1)
 }
@@ -46,13 +46,13 @@ fn move_mark(from: Step, event: KeyEvent) {
   Window.focus("moment-{step}")
 }
 
-pub view Gauge() {
-  live threshold = editor.current.threshold
+pub view Strip() {
+  live threshold = Surprise { tenths: 10 * editor.threshold }
 
-  <div class="gauge" role="group" aria-label="Surprise">
+  <div class="strip" role="group" aria-label="Surprise">
     <span class="title">"Surprise"</span>
     for step in 0..step_count { <Moment step={step}/> }
-    <div class="threshold" style.bottom="{height_of(Surprise { tenths: 10 * @threshold })}%"></div>
+    <div class="threshold" style.bottom="{height_of(@threshold)}%"></div>
   </div>
 }
 
@@ -87,14 +87,14 @@ view Moment(step: Step) {
 pub view Legend(children: view()) {
   <div class="legend">
     <ul>
-      <li><span class="key-next"></span>"Next time around"</li>
-      <li><span class="key-last"></span>"Last time"</li>
-      <li><span class="key-threshold"></span>"It snaps above {editor.current.threshold}"</li>
+      <li><span class="swatch-next"></span>"Next time around"</li>
+      <li><span class="swatch-last"></span>"Last time"</li>
+      <li><span class="swatch-threshold"></span>"It snaps above {editor.threshold}"</li>
     </ul>
     <ul>
-      <li><span class="key-color"></span>"Green is calm"</li>
-      <li><span class="key-color is-flinch"></span>"Yellow is a flinch"</li>
-      <li><span class="key-color is-snap"></span>"Red is a snap"</li>
+      <li><span class="swatch-color"></span>"Green is calm"</li>
+      <li><span class="swatch-color is-flinch"></span>"Yellow is a flinch"</li>
+      <li><span class="swatch-color is-snap"></span>"Red is a snap"</li>
     </ul>
     children()
   </div>

@@ -6,18 +6,18 @@ import ./tune { Tune }
 
 with test_tabs, Speaker = QuietSpeaker {}
 
-test "the gauge draws each beat's next surprise and its last, against the threshold" {
+test "the strip draws each beat's next surprise and its last, against the threshold" {
   tab = open_with("1351 37.. .... .... .... .... .... ....")
-  expect tab.count(css(".gauge .next")) == 6 and tab.count(css(".gauge .last")) == 0
+  expect tab.count(css(".strip .next")) == 6 and tab.count(css(".strip .last")) == 0
 
   // The logarithms of 126.3 and 16 are 6.98 and 4, out of 8.
   expect tab.attribute(css("#moment-5 .next.is-snap"), "style") == "height: 87.3%;"
-  expect tab.attribute(css(".gauge .threshold"), "style") == "bottom: 50%;"
+  expect tab.attribute(css(".strip .threshold"), "style") == "bottom: 50%;"
   play_beats(tab, 6)
   expect tab.attribute(css("#moment-5 .last.is-snap"), "style") == "bottom: 87.3%;"
   expect tab.count(css("#moment-5 .next.is-snap")) == 0
   tab.type("Threshold", "64")
-  expect tab.attribute(css(".gauge .threshold"), "style") == "bottom: 75%;"
+  expect tab.attribute(css(".strip .threshold"), "style") == "bottom: 75%;"
 }
 
 test "the mark is moved by the arrow keys, and removed by a second click or its button" {
@@ -78,7 +78,7 @@ test "a tooltip names its lap, and is still right about it after the loop has go
 
 test "the legend says what each color means, beside a patch of it" {
   tab = open_tab("/")
-  expect tab.texts(css(".legend li:has(.key-color)"))
+  expect tab.texts(css(".legend li:has(.swatch-color)"))
     == ["Green is calm", "Yellow is a flinch", "Red is a snap"]
   expect tab.texts(css(".legend li:has(.is-flinch)")) == ["Yellow is a flinch"]
   expect tab.texts(css(".legend li:has(.is-snap)")) == ["Red is a snap"]
@@ -89,7 +89,7 @@ test "all of the legend fits a phone, between the strip and the clam" {
   width = each(320, 390, 800)
   tab = open_tab("/")
   tab.resize(width, 800)
-  (strip, stage) = (tab.bounding_box(css(".gauge")), tab.bounding_box(css(".stage")))
+  (strip, stage) = (tab.bounding_box(css(".strip")), tab.bounding_box(css(".stage")))
   entries = tab.texts(css(".legend li"))
   expect entries.size == 6
   for entry in entries {
