@@ -3,13 +3,13 @@ import extra/data_table
 import widgets/tabs
 import ./clam { Hearing }
 import ./editor
-import ./strip { summary }
 import ./lookahead
 import ./memory { Count }
 import ./notes { Note }
 import ./plan
 import ./player
 import ./prediction { Prediction, points_after_one, points_after_two }
+import ./summaries { summary }
 import ./tally { Tally, in_wholes, tallies }
 import ./tune { Step, Time, moment_name, place_name, step_at }
 

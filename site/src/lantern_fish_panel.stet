@@ -1,15 +1,14 @@
 // The panel that offers each note of the scale as a lantern fish for the picked cell.
 import icons { Icon }
 import ./editor
-import ./strip { note_summary }
+import ./habits { Habit }
 import ./lookahead
 import ./notes { Degree, degree_count }
 import ./speaker
+import ./summaries { note_summary }
 import ./tune { Period, Time, moment_name, step_at }
 import ./player
 import ./pearls
-
-const periods: List<Period> = [2, 3, 4]
 
 pub view LanternFishPanel(time: Time) {
   // Comparing and placing only read the clam, and are silent. The piece changes only as a fish is
@@ -29,9 +28,10 @@ pub view LanternFishPanel(time: Time) {
   <section class="panel lantern-fish-panel" aria-label="Place a lantern fish" tabindex="-1">
     <h2>"A lantern fish for {moment_name(time).lower_ascii()}"</h2>
     <div class="segmented" role="group" aria-label="How often it visits">
-      for laps in periods {
+      for habit in Habit.all {
+        laps = habit.period else continue
         <button class="small" aria-pressed={laps == @period} on.click={@period = laps}>
-          "1 lap in {laps}"
+          {habit.label}
         </button>
       }
     </div>

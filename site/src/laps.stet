@@ -2,9 +2,9 @@
 import browser
 import extra/data_table/cells
 import ./chart { laps_shown }
-import ./strip { summary }
 import ./lookahead
 import ./player
+import ./summaries { summary }
 import ./tune {
   Time, bar_count, beats_per_bar, lap_at, moment_name, next_arrival, step_at, step_count,
 }

@@ -4,19 +4,13 @@ import ./audition { audition }
 import ./clam { highest_threshold, lowest_threshold }
 import ./editor
 import ./fish { Fish }
-import ./strip { summary }
+import ./habits { Habit }
 import ./performance { Suggestion }
 import ./plan
 import ./player
 import ./preview
-import ./tune { Period, place_name, step_at }
-
-table Habit | label: Str   | period: Period? {
-  always    | "Every lap"  | none
-  second    | "1 lap in 2" | 2
-  third     | "1 lap in 3" | 3
-  fourth    | "1 lap in 4" | 4
-}
+import ./summaries { summary }
+import ./tune { place_name, step_at }
 
 var habit = Habit.always
 

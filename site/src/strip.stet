@@ -1,10 +1,9 @@
 // The strip under the water, which shows how surprising each beat is, and is where one is marked.
-import ./clam { Hearing, Reaction }
 import ./editor
-import ./notes { Note }
 import ./plan
 import ./player
 import ./prediction { Surprise }
+import ./summaries { summary }
 import ./tune { Step, beats_per_bar, lap_at, next_arrival, place_name, step_count }
 
 // The scale is logarithmic, and reaches the top at a surprise of 2^8.
@@ -17,21 +16,6 @@ fn height_of(surprise: Surprise) -> F64 {
 
 expect [10, 160, 2560, 99999].map(tenths => height_of(Surprise { tenths }))
   == [0.0, 50.0, 100.0, 100.0]
-
-pub fn summary(hearing: Hearing) -> Text {
-  note = hearing.sound else return "a rest"
-  note_summary(note, hearing.prediction.surprise(note), hearing.reaction)
-}
-
-pub fn note_summary(note: Note, surprise: Surprise, reaction: Reaction) -> Text {
-  ending = match reaction {
-    :snap => ", a snap"
-    :flinch => ", a flinch"
-    else => ""
-  }
-
-  "{note.label}, surprise {surprise.text()}{ending}"
-}
 
 fn move_mark(from: Step, event: KeyEvent) {
   across = match event.key {
