@@ -52,6 +52,12 @@ body {
 /* A tooltip lies over the next rows of the chart, and mustn't catch the mouse on its way to them. */
 .reef.charted .floating-panel:has([role="tooltip"]) { pointer-events: none }
 
+/* Each reaction's color, in the strip, the chart, their legend and a picked cell's offers. */
+.is-rest { --tone: var(--mist) }
+.is-relax, .is-accept { --tone: var(--calm) }
+.is-flinch { --tone: var(--sun) }
+.is-snap { --tone: var(--coral) }
+
 .side-panels {
   display: grid;
   gap: 0.6rem;

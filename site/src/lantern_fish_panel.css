@@ -18,8 +18,6 @@ h2 { flex: 1 1 auto }
 }
 
 .note {
-  --tone: var(--calm);
-
   flex-direction: column;
   gap: 0;
   height: auto;
@@ -30,9 +28,6 @@ h2 { flex: 1 1 auto }
   line-height: 1.2;
   white-space: normal;
 }
-
-.is-flinch { --tone: var(--sun) }
-.is-snap { --tone: var(--coral) }
 
 .note small { color: color-mix(in srgb, var(--tone) 70%, white) }
 

@@ -88,12 +88,12 @@
   width: 70%;
   height: 3px;
   border-radius: 3px;
-  background: var(--calm);
+  background: var(--tone);
 }
 
-.is-rest { width: 3px; background: var(--mist) }
-.is-flinch { height: 50%; background: var(--sun) }
-.is-snap { height: 88%; background: var(--coral) }
+.is-rest { width: 3px }
+.is-flinch { height: 50% }
+.is-snap { height: 88% }
 
 .lamp {
   position: absolute;

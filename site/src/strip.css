@@ -17,8 +17,6 @@
 }
 
 .moment {
-  --tone: var(--calm);
-
   position: relative;
   height: 100%;
   min-height: 0;
@@ -36,9 +34,6 @@
   border-radius: 0 0 6px 6px;
   box-shadow: inset 0 0 0 2px var(--coral);
 }
-
-.is-flinch { --tone: var(--sun) }
-.is-snap { --tone: var(--coral) }
 
 .next {
   position: absolute;
@@ -109,7 +104,7 @@
   width: 9px;
   height: 9px;
   border-radius: 2px;
-  background: var(--tone, var(--calm));
+  background: var(--tone);
 }
 
 @media (width < 1120px) {

@@ -76,7 +76,7 @@ pub view Legend(children: view()) {
       <li><span class="swatch-threshold"></span>"It snaps above {editor.threshold}"</li>
     </ul>
     <ul>
-      <li><span class="swatch-color"></span>"Green is calm"</li>
+      <li><span class="swatch-color is-relax"></span>"Green is calm"</li>
       <li><span class="swatch-color is-flinch"></span>"Yellow is a flinch"</li>
       <li><span class="swatch-color is-snap"></span>"Red is a snap"</li>
     </ul>
