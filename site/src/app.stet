@@ -1,26 +1,28 @@
-import extra/undo
 import widgets/dialog
 import widgets/toasts
 import widgets/tooltips
 import ./commands
 import ./counts { Counts }
-import ./editor
 import ./lantern_fish_panel { LanternFishPanel }
 import ./laps { ChartLegend }
 import ./lookahead
-import ./memory
 import ./pearls { Pearls }
-import ./performance
 import ./planner { Planner }
-import ./player
 import ./score { Score }
 import ./scrolling
 import ./seabed { Seabed }
-import ./session
 import ./speaker { Speaker, WebAudio }
 import ./stage { Stage }
 import ./strip { Legend }
 import ./toolbar { Toolbar }
+
+// Only the claims below need these.
+import extra/undo
+import ./editor
+import ./memory
+import ./performance
+import ./player
+import ./session
 import ./trial
 
 with Speaker = WebAudio {}

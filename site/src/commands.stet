@@ -42,8 +42,8 @@ fn focus_matches(selector: Str) -> Bool {
   document.active_element is some(focused) and focused.matches(selector)
 }
 
-// In the water, Space would undo the click that put the focus there, so it plays and pauses
-// instead.
+// The water, the strip and the chart are made of buttons. Space would press one again, and undo the
+// click that put the focus there, so in all three it plays and pauses instead.
 pub fn take_space(event: KeyEvent) {
   if event.key != " " { return }
   event.prevent_default()

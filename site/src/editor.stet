@@ -3,10 +3,12 @@ import storage
 import extra/undo
 import ./clam { Threshold }
 import ./piece { Piece, Tempo }
-import ./player
 import ./songs { Song }
 import ./stroke { Spot, extend_stroke }
 import ./tune { Tune }
+
+// Only the claims below need this.
+import ./player
 
 var history = undo.History<Piece>.new(Size.max_items())
 
@@ -66,6 +68,8 @@ pub fn draw_fish(from: Spot, to: Spot) {
 }
 
 fn continue_drag(drag: Drag, piece: Piece) {
+  // Another tab's change empties the history. A drag that goes on then needs a new step, or its
+  // moves couldn't be undone.
   if @dragging == drag and @can_undo {
     @saved.set(piece)
   } else if replace_piece(piece) {

@@ -4,11 +4,13 @@ import ./editor
 import ./habits { Habit }
 import ./lookahead
 import ./notes { Degree, degree_count }
-import ./speaker
 import ./summaries { note_summary }
 import ./tune { Period, Time, moment_name, step_at }
-import ./player
+
+// Only the claims below need these.
 import ./pearls
+import ./player
+import ./speaker
 
 pub view LanternFishPanel(time: Time) {
   // Comparing and placing only read the clam, and are silent. The piece changes only as a fish is

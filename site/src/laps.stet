@@ -8,9 +8,11 @@ import ./summaries { summary }
 import ./tune {
   Time, bar_count, beats_per_bar, lap_at, moment_name, next_arrival, step_at, step_count,
 }
+
+// Only the claims below need these.
 import ./editor
-import ./speaker
 import ./pearls
+import ./speaker
 
 live first_lap = lap_at(player.now)
 

@@ -2,11 +2,13 @@
 import ./chart { Chart }
 import ./editor
 import ./notes { Degree }
-import ./pearls
 import ./player
-import ./speaker
 import ./trial { Trial }
 import ./tune { Period, Time, step_at }
+
+// Only the claims below need these.
+import ./pearls
+import ./speaker
 
 pub var is_shown = false
 

@@ -1,12 +1,14 @@
 // Plays a suggestion to the player alone. The loop is paused, and the clam hears none of it.
 import ./audition { Cue }
-import ./clam
 import ./editor
-import ./memory
 import ./plan
 import ./player
 import ./speaker
 import ./tune { Step, step_at }
+
+// Only the claims below need these.
+import ./clam
+import ./memory
 
 // The beat that's being previewed, if any is.
 pub var playing: Cue? = none

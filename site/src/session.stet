@@ -24,11 +24,9 @@ fn Audience.hear(self, time: Time, beat: Played) -> Outcome {
 // The prover reads a call that doesn't return as none here.
 fn heard_by(audience: Audience, time: Time, beat: Played) -> Outcome? { audience.hear(time, beat) }
 
-fn newcomers() -> Audience? { Audience {} }
-
 // A new audience, once it has heard the first `beats` of these and nothing else.
 spec fn audience_at(played: [Played], beats: Int) -> Audience? {
-  if beats <= 0 or beats > played.size { return newcomers() }
+  if beats <= 0 or beats > played.size { return Audience {} }
   heard_by(try audience_at(played, beats - 1), beats - 1, played[beats - 1])?.audience
 }
 
@@ -143,6 +141,8 @@ pub fn Session.go_back(edit self) {
   proof later_beats_change_nothing(before, @played, until)
 }
 
+// Only the proof below calls this, since a claim can't edit a session. As a spec fn, it would have
+// to show that `go_back` never panics. As a plain one, the claim can say "if it returns".
 fn gone_back(session: Session) -> Session {
   var changed = copy session
   changed.go_back()

@@ -22,5 +22,5 @@ test "each song does what its blurb says" {
   expect snaps_in(:ambush) == [(2, 22, :bored), (6, 22, :asleep)]
   expect snaps_in(:night_dive).map(snap => snap.1) == [8, 20, 14, 28, 8, 20, 14, 28]
   expect snaps_in(:hiccup).map(snap => snap.1) == List.filled(8, 26)
-  expect Song.empty.piece().tune.is_empty()
+  expect Song.empty.piece().tune == Tune {}
 }

@@ -103,8 +103,6 @@ pub fn Tune.is_visited_at(self, time: Time) -> Bool {
   @beats[step_at(time)].lantern_fish is some(lantern_fish) and lantern_fish.is_due(time)
 }
 
-pub fn Tune.is_empty(self) -> Bool { @beats.all(beat => beat == Beat {}) }
-
 pub fn Tune.has_fish(self, step: Step, degree: Degree) -> Bool {
   @beats[step].fish == degree or @beats[step].lantern_fish?.degree == degree
 }

@@ -10,9 +10,9 @@ test "a beat holds one regular fish, which sounds in the tune's scale" {
   expect not tune.has_fish(5, 0)
   expect [4, 5, 37].map(time => tune.sound_at(time)) == [none, Note.e_flat, Note.e_flat]
   tune.remove_fish(5, 3)
-  expect not tune.is_empty()
+  expect tune.has_fish(5, 2)
   tune.remove_fish(5, 2)
-  expect tune.is_empty()
+  expect tune == Tune { scale: :minor }
 }
 
 test "a lantern fish stands in for the regular fish on its own laps" {
