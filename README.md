@@ -14,7 +14,7 @@ On a first visit, the page has a loop called Lagoon, which the clam soon finds d
 2. **Choose "1 lap in 4" from the panel's dropdown.** A note that comes on every lap is soon learned, but this choice's line reads "snaps on 3 of 3 visits".
 3. **Press "Add B".** A dark lantern fish appears in the water. The link in Share now ends with `-24_6_4_0`.
 4. **Press Play, or press N for one beat at a time.** The clam is jumpy at first, since every note is new. After 25 beats it snaps at your fish, and its caption is "Snapped at B: surprise 31.2".
-5. **Let it play for four more laps,** which is 128 beats. By then the clam trusts the loop and has forgotten your fish, so the caption is "Snapped at B: surprise 412.0".
+5. **Let it play for four more laps,** which is 128 beats. By then the clam trusts the loop and has all but forgotten your fish, so the caption is "Snapped at B: surprise 412.0".
 
 ## The rules
 
@@ -104,7 +104,7 @@ These hold for every loop and setting, unless a calculation stops with an error,
 - **A lantern fish comes on the lap that it was added for, and once in every 2, 3 or 4 laps,** as chosen. Its note is never heard there on the other laps, which have the regular fish unless that's hidden.
 - **"Will the trick last?" looks at the right visits,** each as it would go. Counting their snaps, and when the button reads "Added", are only tested.
 - **A preview is the four beats before the suggestion, or as many as there are, and then its note,** with a thump exactly if it would snap. The Preview button can't ask for another beat's.
-- **Going back forgets the last four beats, or all if there are fewer, and nothing else.** The clam, the strip's dots and the snaps that count toward pearls are just what they were. With the same notes and threshold, those beats then go just as they did, however far back you went.
+- **Going back forgets the last four beats, or all if there are fewer, and nothing else.** The clam, the strip's dots and the snaps that count toward pearls are just what they were. With the same notes and threshold, those beats then go just as they did, however far back you went. Their hum is only tested.
 - **A stroke skips no beat between two spots,** puts each fish on the right row, and changes no other beat and no lantern fish. Following the mouse, the stroke's first fish and trips outside the water are only tested.
 - **Copying a bar never changes that bar.** The other bars get what the rules above say, and nothing else changes.
 - **Opening a loop doesn't replace your own unless you agree.** Telling yours from a ready-made one is only tested, and so is that the menu and links both go through this check.
